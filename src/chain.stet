@@ -1,0 +1,140 @@
+// The chain of trees that a puzzle is made of, and the test of every alignment that makes it fair.
+// A Chain can only be made here, so nothing unfair can be drawn.
+import ./strips { Shift, Strip, all_rings_match, compare, overlap, shared_rings, wide_meets_narrow }
+
+// There was no year 0, so counting back past the year 1 would go wrong.
+pub type Year = Int where 1 <= it <= 9999
+
+// Ring i of the strip grew in `first_year + i`.
+pub data Tree { first_year: Year, strip: Strip }
+
+// The year of the outermost ring. A beam's tree was felled in this year.
+pub fn Tree.last_year(self) -> Int {
+  claim result - @first_year + 1 == @strip.widths.size
+
+  @first_year + @strip.size() - 1
+}
+
+// Where `lower` belongs against `upper`.
+pub fn true_shift(upper: Tree, lower: Tree) -> Shift { lower.first_year - upper.first_year }
+
+// If this alignment is the right one, its rings match. If it's a wrong one that's long enough to
+// count, it's visibly wrong.
+spec fn is_honest(upper: Tree, lower: Tree, shift: Int, min_overlap: Int) -> Bool {
+  if shift == lower.first_year - upper.first_year {
+    all_rings_match(upper.strip, lower.strip, shift)
+  } else {
+    overlap(upper.strip, lower.strip, shift) < min_overlap
+      or wide_meets_narrow(upper.strip, lower.strip, shift)
+  }
+}
+
+spec fn is_honest_pair(upper: Tree, lower: Tree, min_overlap: Int) -> Bool {
+  every shift: Int { is_honest(upper, lower, shift, min_overlap) }
+}
+
+spec fn are_all_honest(trees: [Tree], min_overlap: Int) -> Bool {
+  every j in 0..trees.size {
+    every i in 0..j { is_honest_pair(trees[i], trees[j], min_overlap) }
+  }
+}
+
+// The first tree is the living one. Each of the others is a beam, which was felled before the tree
+// ahead of it, and shares at least `min_overlap` years with it.
+pub type Chain { pub readonly trees: List<Tree>, pub readonly min_overlap: Int }
+  claim @trees.size > 0 and @min_overlap > 0
+  claim are_all_honest(@trees, @min_overlap)
+  claim every i in 1..@trees.size { is_joined(@trees[i - 1], @trees[i], @min_overlap) }
+
+spec fn is_joined(younger: Tree, older: Tree, min_overlap: Int) -> Bool {
+  overlap(younger.strip, older.strip, older.first_year - younger.first_year) >= min_overlap
+    and older.first_year + older.strip.kinds.size < younger.first_year + younger.strip.kinds.size
+}
+
+// An alignment that would mislead a child, given as the years of the rings that it lays together.
+pub data Misleading { upper_year: Int, lower_year: Int, rings: Int }
+
+fn misleads(upper: Tree, lower: Tree, shift: Shift, min_overlap: Int) -> Bool {
+  claim result or is_honest(upper, lower, shift, min_overlap)
+
+  if shift == true_shift(upper, lower) {
+    compare(upper.strip, lower.strip, shift) != :matching
+  } else {
+    shared_rings(upper.strip, lower.strip, shift) >= min_overlap
+      and compare(upper.strip, lower.strip, shift) != :clearly_wrong
+  }
+}
+
+// Slides `lower` along the whole of `upper`, a ring at a time.
+fn misleading_in_pair(upper: Tree, lower: Tree, min_overlap: Int) -> List<Misleading> {
+  require min_overlap > 0
+  claim if result.is_empty() { is_honest_pair(upper, lower, min_overlap) }
+
+  var found = List<Misleading>()
+  for shift in 1 - lower.strip.size()..upper.strip.size() {
+    invariant if found.is_empty() {
+      every tried in 1 - lower.strip.size()..shift { is_honest(upper, lower, tried, min_overlap) }
+    }
+
+    if misleads(upper, lower, shift, min_overlap) {
+      found.push(Misleading {
+        upper_year: upper.first_year + max(shift, 0),
+        lower_year: lower.first_year + max(-shift, 0),
+        rings: shared_rings(upper.strip, lower.strip, shift),
+      })
+    }
+  }
+
+  found
+}
+
+// Tests every alignment of every two trees.
+pub fn misleading_alignments(trees: [Tree], min_overlap: Int) -> List<Misleading> {
+  require min_overlap > 0
+  claim if result.is_empty() { are_all_honest(trees, min_overlap) }
+
+  var found = List<Misleading>()
+  for j in 0..trees.size {
+    invariant if found.is_empty() {
+      every done in 0..j {
+        every i in 0..done { is_honest_pair(trees[i], trees[done], min_overlap) }
+      }
+    }
+
+    spec was_empty = found.is_empty()
+    for i in 0..j {
+      invariant if found.is_empty() {
+        was_empty and every done in 0..i { is_honest_pair(trees[done], trees[j], min_overlap) }
+      }
+
+      found.append(misleading_in_pair(trees[i], trees[j], min_overlap))
+    }
+  }
+
+  found
+}
+
+// The number of years in which both trees grew.
+pub fn shared_years(one: Tree, other: Tree) -> Int {
+  shared_rings(one.strip, other.strip, true_shift(one, other))
+}
+
+// Returns none unless the trees make a fair puzzle.
+pub fn Chain.checked(take trees: List<Tree>, min_overlap: Int) -> Chain? {
+  require trees.size > 0 and min_overlap > 0
+  claim if result is some(chain) {
+    chain.trees == old trees and chain.min_overlap == min_overlap
+  }
+
+  for i in 1..trees.size {
+    invariant every done in 1..i { is_joined(trees[done - 1], trees[done], min_overlap) }
+
+    if shared_years(trees[i - 1], trees[i]) < min_overlap { return none }
+    if trees[i].last_year() >= trees[i - 1].last_year() { return none }
+  }
+
+  if not misleading_alignments(trees, min_overlap).is_empty() { return none }
+  Chain { trees, min_overlap }
+}
+
+pub fn Chain.living_tree(self) -> read Tree { @trees[0] }

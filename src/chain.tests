@@ -1,0 +1,46 @@
+import ./sketches { sketch }
+
+fn tree(first_year: Year, rings: Str) -> Tree { Tree { first_year, strip: sketch(rings) } }
+
+fn living() -> Tree { tree(2000, "WW.W..") }
+
+test "a beam that fits in one place makes a chain" {
+  chain = Chain.checked([living(), tree(1999, "mWW.W.")], 5) else panic("it's fair")
+  expect chain.trees.map(each_tree => each_tree.last_year()) == [2005, 2004]
+  expect shared_years(chain.trees[0], chain.trees[1]) == 5
+}
+
+test "a repeating stretch fits in a second place" {
+  trees = [tree(2000, "W.W.W."), tree(1998, "W.W.W.")]
+  expect misleading_alignments(trees, 4) == [
+    Misleading { upper_year: 2000, lower_year: 1998, rings: 6 },
+    Misleading { upper_year: 2002, lower_year: 1998, rings: 4 },
+  ]
+  expect Chain.checked(trees, 4) is none
+}
+
+test "a wrong alignment counts from exactly the minimum overlap" {
+  trees = [tree(2000, "...WW.W"), tree(1900, "WW.Wmmm")]
+  false_match = Misleading { upper_year: 2003, lower_year: 1900, rings: 4 }
+  expect misleading_alignments(trees, 4).has(false_match)
+  expect not misleading_alignments(trees, 5).has(false_match)
+}
+
+test "a near miss misleads too" {
+  expect misleading_alignments([living(), tree(1900, "WW.W.W")], 6).size == 1
+}
+
+test "trees that aren't neighbours are compared too" {
+  expect misleading_alignments([living(), tree(1900, "..W.WW"), tree(1800, "WW.W..")], 6)
+    == [Misleading { upper_year: 2000, lower_year: 1800, rings: 6 }]
+}
+
+test "rings of the same year have to match" {
+  expect Chain.checked([living(), tree(1999, "mWW.Wm")], 5) is none
+}
+
+test "a beam has to reach the tree ahead of it, and be felled earlier" {
+  expect Chain.checked([living(), tree(1999, "mWW.W.")], 6) is none
+  expect Chain.checked([living(), tree(1900, "..W.WW")], 6) is none
+  expect Chain.checked([living(), living()], 6) is none
+}
