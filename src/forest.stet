@@ -1,0 +1,108 @@
+// Cuts overlapping samples from trees that grew in the same weather, and replaces the stretches of
+// weather that would mislead. A slip here can't make a puzzle unfair: its Chain would be refused.
+import random { Rng }
+import ./chain { Chain, Misleading, Tree, Year, misleading_alignments }
+import ./strips { Strip }
+import ./weather { Weather }
+
+// The key shows the whole chain on one page, and more beams would be too small to read there.
+pub type BeamCount = Int where 2 <= it <= 12
+
+// Below 8, there are too few patterns to tell 12 beams apart. Above 20, the overlaps at a strip's
+// two ends would leave it hardly any years of its own.
+pub type MinOverlap = Int where 8 <= it <= 20
+
+// The longest chain spans under 700 years, so from these it never reaches back to the year 0.
+pub type SampleYear = Int where 1000 <= it <= 9999
+
+pub data Plan { beams: BeamCount, min_overlap: MinOverlap, sample_year: SampleYear }
+
+// The longest strip just fits across a sheet.
+pub const max_rings = 54
+const min_rings = 44
+
+// Overlaps vary, or every join could be found by counting.
+const max_extra_overlap = 7
+
+// A tree's rate is the width of its ring in a perfect year.
+const slowest_rate = 110
+const fastest_rate = 200
+
+// How far one tree's growth in a year may stray from the weather's, in percentage points.
+const max_quirk = 2
+
+const max_replaced_years = 3
+
+// The hardest plan, with 12 beams and an overlap of 8, takes a few hundred.
+const max_replacements = 20_000
+
+// What's fixed about a tree, whatever the weather. It has a quirk for each of its rings.
+data Sample { first_year: Year, rate: Int, quirks: List<Int> }
+
+// Returns none if the search gives up, which it hasn't been seen to do.
+pub fn grow_chain(edit rng: Rng, plan: Plan) -> Chain? {
+  claim if result is some(chain) { chain.min_overlap == plan.min_overlap }
+
+  samples = cut_samples(edit rng, plan)
+  var weather = Weather.invent(edit rng, samples[plan.beams].first_year, plan.sample_year)
+  replace_misleading_stretches(edit rng, edit weather, samples, plan.min_overlap)
+  Chain.checked(grow(samples, weather), plan.min_overlap)
+}
+
+// Returns the living tree's sample, and then each beam's, from the youngest to the oldest.
+fn cut_samples(edit rng: Rng, plan: Plan) -> List<Sample> {
+  var rates = List.filled_by(
+    plan.beams + 1,
+    i => slowest_rate + (fastest_rate - slowest_rate) * i / plan.beams,
+  )
+  rng.shuffle(edit rates)
+
+  var samples = List<Sample>(), last_year: Int = plan.sample_year
+  for rate in rates {
+    rings = rng.between(min_rings, max_rings)
+    first_year = last_year - rings + 1
+    quirks = List.filled_by(rings, _ => rng.between(-max_quirk, max_quirk))
+    samples.push(Sample { first_year, rate, quirks })
+    last_year = first_year + plan.min_overlap + rng.between(0, max_extra_overlap) - 1
+  }
+
+  samples
+}
+
+fn grow(samples: [Sample], weather: Weather) -> List<Tree> {
+  samples.map(sample => Tree {
+    first_year: sample.first_year,
+    strip: Strip(List.filled_by(sample.quirks.size, ring => {
+      (weather.growth_in(sample.first_year + ring) + sample.quirks[ring]) * sample.rate / 100
+    })),
+  })
+}
+
+// New weather changes every tree that grew in it, and so can spoil other alignments. It's only kept
+// if it leaves no more of them misleading than before.
+fn replace_misleading_stretches(
+  edit rng: Rng,
+  edit weather: Weather,
+  samples: [Sample],
+  min_overlap: MinOverlap,
+) {
+  var misleading = misleading_alignments(grow(samples, weather), min_overlap)
+  for _ in 0..max_replacements {
+    target = rng.choice(misleading) else return
+    proposed = with_stretch_replaced(edit rng, weather, target)
+    remaining = misleading_alignments(grow(samples, proposed), min_overlap)
+    if remaining.size <= misleading.size {
+      weather = proposed
+      misleading = remaining
+    }
+  }
+}
+
+// Replaces a few years on one side of a misleading alignment.
+fn with_stretch_replaced(edit rng: Rng, take weather: Weather, target: Misleading) -> Weather {
+  side = if rng.chance(0.5) { target.upper_year } else { target.lower_year }
+  years = rng.between(1, min(max_replaced_years, target.rings))
+  start = side + rng.between(0, target.rings - years)
+  for year in start..start + years { weather.replace(edit rng, year) }
+  weather
+}
