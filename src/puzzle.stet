@@ -1,0 +1,63 @@
+// A whole puzzle: a chain of trees, and the lost town where its beams were found.
+import random { Rng }
+import ./chain { Chain, Tree }
+import ./forest { BeamCount, Plan, grow_chain }
+
+pub type Seed = Int where it >= 0
+
+const letters = "ABCDEFGHIJKL"
+
+// No building sounds older than another, so that only the rings can tell.
+const buildings: List<Text> = [
+  "Mill", "Bakery", "Bridge", "Forge", "School", "Inn", "Granary", "Stable", "Bell Tower",
+  "Market Hall", "Boathouse", "Gatehouse", "Dairy", "Pottery", "Well House", "Weaver's Loft",
+]
+
+const town_starts: List<Text> = [
+  "Alder", "Bramble", "Cinder", "Fern", "Heron", "Lark", "Marl", "Otter", "Raven", "Thistle",
+  "Willow", "Yarrow",
+]
+
+const town_ends: List<Text> = [
+  "bury", "combe", "dale", "ford", "gate", "haven", "mere", "stead", "wick",
+]
+
+// `link` is the beam's position among the chain's trees, which is the answer to the puzzle.
+pub data Beam { letter: Char, building: Text, link: Size }
+
+// The beams are in the order of their letters.
+pub data Puzzle { seed: Seed, town: Text, chain: Chain, beams: List<Beam> }
+
+// The same seed and plan always give the same puzzle. Returns none if no fair chain was found.
+pub fn Puzzle.invent(seed: Seed, plan: Plan) -> Puzzle? {
+  claim if result is some(puzzle) { puzzle.chain.min_overlap == plan.min_overlap }
+
+  var rng = random.new(seed)
+  town = pick(edit rng, town_starts) + pick(edit rng, town_ends)
+  chain = try grow_chain(edit rng, plan)
+  links = shuffled_links(edit rng, plan.beams)
+  sites = rng.sample(buildings, plan.beams)
+  beams = List.filled_by(plan.beams, i => Beam {
+    letter: Char(letters[i]),
+    building: sites[i],
+    link: links[i],
+  })
+
+  Puzzle { seed, town, chain, beams }
+}
+
+pub fn Puzzle.tree_of(self, beam: Beam) -> read Tree { @chain.trees[beam.link] }
+
+pub fn Beam.title(self) -> Text { "Beam {@letter}: the {@building}" }
+
+fn pick(edit rng: Rng, words: [Text]) -> Text { words[rng.below(words.size)] }
+
+// The letters mustn't run along the chain in either direction. With two beams, that can't be
+// helped.
+fn shuffled_links(edit rng: Rng, count: BeamCount) -> List<Size> {
+  var links: List<Size> = List.filled_by(count, i => i + 1)
+  loop {
+    rng.shuffle(edit links)
+    if count == 2 or not (links.is_sorted() or links.reversed().is_sorted()) { return links }
+  }
+}
