@@ -48,6 +48,9 @@ pub fn Puzzle.invent(seed: Seed, plan: Plan) -> Puzzle? {
 
 pub fn Puzzle.tree_of(self, beam: Beam) -> read Tree { @chain.trees[beam.link] }
 
+// Goes on every page and strip, so that two puzzles' pieces can be sorted out.
+pub fn Puzzle.label(self) -> Text { "{@town}, puzzle no. {@seed}" }
+
 pub fn Beam.title(self) -> Text { "Beam {@letter}: the {@building}" }
 
 fn pick(edit rng: Rng, words: [Text]) -> Text { words[rng.below(words.size)] }
