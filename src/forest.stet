@@ -6,7 +6,8 @@ import ./strips { Strip }
 import ./weather { Weather }
 
 // The key shows the whole chain on one page, and more beams would be too small to read there.
-pub type BeamCount = Int where 2 <= it <= 12
+pub const max_beams = 12
+pub type BeamCount = Int where 2 <= it <= max_beams
 
 // Below 8, there are too few patterns to tell 12 beams apart. Above 20, the overlaps at a strip's
 // two ends would leave it hardly any years of its own.
