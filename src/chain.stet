@@ -138,3 +138,16 @@ pub fn Chain.checked(take trees: List<Tree>, min_overlap: Int) -> Chain? {
 }
 
 pub fn Chain.living_tree(self) -> read Tree { @trees[0] }
+
+// The number of the ring that lies above a beam's ring 0, on the strip ahead of it in the chain.
+pub fn Chain.ring_above_bark(self, link: Size) -> Int {
+  require 1 <= link < @trees.size
+
+  // There's such a ring, and the sum that the children are told to do gives the felling year.
+  claim 0 < result < @trees[link - 1].strip.size()
+  claim @trees[link - 1].last_year() - result == @trees[link].last_year()
+
+  younger = @trees[link - 1]
+  older = @trees[link]
+  younger.strip.ring_number(true_shift(younger, older) + older.strip.size() - 1)
+}

@@ -3,6 +3,7 @@ import cli
 import io
 import time
 import ./forest { BeamCount, MinOverlap, Plan, SampleYear, max_beams }
+import ./key
 import ./page { Paper }
 import ./puzzle { Puzzle, Seed }
 import ./sheets
@@ -25,20 +26,25 @@ const random_seeds = 1_000_000
 
 data Page { name: Text, svg: Text }
 
+const key_name = "key.svg"
+
 fn sheet_name(number: Int) -> Text { "strips-{number}.svg" }
 
-fn pages_of(puzzle: Puzzle, paper: Paper) -> List<Page> {
+fn pages_of(puzzle: Puzzle, plan: Plan, paper: Paper) -> List<Page> {
   var pages = List<Page>()
   for index, svg in sheets.draw(puzzle, paper) {
     pages.push(Page { name: sheet_name(index + 1), svg })
   }
 
+  remake = "--seed {puzzle.seed} --beams {plan.beams} --overlap {plan.min_overlap} --year {plan.sample_year}"
+  pages.push(Page { name: key_name, svg: key.draw(puzzle, paper, remake) })
   pages
 }
 
 // An earlier puzzle's pages go first, so that even a run that's cut short never leaves a mixture.
 fn save(folder: Path, pages: [Page]) {
   io.make_folders(folder)
+  io.remove("{folder}/{key_name}")
   for number in 1..=sheets.sheet_count(max_beams) { io.remove("{folder}/{sheet_name(number)}") }
   for page in pages { io.save("{folder}/{page.name}", page.svg) }
 }
@@ -57,7 +63,7 @@ fn main() -> u8 {
   puzzle = Puzzle.invent(seed, plan)
     else return io.report(1, "timbers: found no fair puzzle for seed {seed}, so try another")
 
-  pages = pages_of(puzzle, options.paper)
+  pages = pages_of(puzzle, plan, options.paper)
   save(options.folder.path(), pages) catch e { return io.report(1, "timbers: {e}") }
   Console.print("Saved {puzzle.label()}: {pages.map(page => page.name).join(", ")}")
   0

@@ -9,8 +9,10 @@ fn saved(path: Str) -> Text { read_file(path) else panic("a page is missing") }
 
 test "saves a puzzle, and says which" with scenarios {
   with_tool(() => {
-    expect run_command("out --seed 1 --year 2026")
-      == CommandResult { stdout: "Saved Ravengate, puzzle no. 1: strips-1.svg, strips-2.svg\n" }
+    expect run_command("out --seed 1 --year 2026") == CommandResult {
+      stdout: "Saved Ravengate, puzzle no. 1: strips-1.svg, strips-2.svg, key.svg\n",
+    }
+
     expect saved("out/strips-1.svg").contains("Ring 0 grew in 2026")
     expect saved("out/strips-1.svg").contains(`width="297mm" height="210mm"`)
   })
@@ -30,6 +32,17 @@ test "the living tree's newest ring is last year's, unless a year is given" with
   with_tool(() => {
     expect run_command("out").exit_code == 0
     expect saved("out/strips-1.svg").contains("Ring 0 grew in {time.date(Clock.now()).year - 1}")
+  })
+}
+
+test "the options on the key make the same puzzle again" with scenarios {
+  with_tool(() => {
+    expect run_command("first --beams 4 --overlap 12").exit_code == 0
+    (_, some(rest)) = saved("first/key.svg").cut_text("To make it again: ") else panic("no options")
+    expect run_command("again {rest.cut('<').0}").exit_code == 0
+    for name in ["strips-1.svg", "key.svg"] {
+      expect saved("again/{name}") == saved("first/{name}")
+    }
   })
 }
 

@@ -48,6 +48,10 @@ pub fn Puzzle.invent(seed: Seed, plan: Plan) -> Puzzle? {
 
 pub fn Puzzle.tree_of(self, beam: Beam) -> read Tree { @chain.trees[beam.link] }
 
+pub fn Puzzle.beam_at(self, link: Size) -> read Beam {
+  @beams.first_where(beam => beam.link == link) else panic("every buried tree is a beam")
+}
+
 // Goes on every page and strip, so that two puzzles' pieces can be sorted out.
 pub fn Puzzle.label(self) -> Text { "{@town}, puzzle no. {@seed}" }
 

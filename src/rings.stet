@@ -24,6 +24,3 @@ pub fn bars(strip: Strip, colour_of: fn(Kind) -> Text) -> Html {
 fn bar(ring: Size, width: Width, colour: Str) -> Html {
   "<rect x='{ring * slot + bar_inset}' y='{-width}' width='{slot - 2 * bar_inset}' height='{width}' fill='{colour}'/>\n"
 }
-
-// Rings are numbered back from the bark, so a ring's number is its age in the tree's last year.
-pub fn ring_number(strip: Strip, ring: Int) -> Int { strip.size() - 1 - ring }

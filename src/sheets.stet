@@ -3,7 +3,7 @@ import markup
 import ./forest { max_rings }
 import ./page { Paper, content_width, document, ink, line, moved, rectangle, text }
 import ./puzzle { Puzzle }
-import ./rings { bars, ring_number, slot, tallest_bar, wood_colour }
+import ./rings { bars, slot, tallest_bar, wood_colour }
 import ./strips { Strip }
 
 const strips_per_sheet = 5
@@ -95,7 +95,7 @@ fn slots(strip: Strip) -> Html {
   }
 
   for ring in 0..strip.size() {
-    number = ring_number(strip, ring)
+    number = strip.ring_number(ring)
     style: page.Style = if number % 5 == 0 { :small_label } else { :small }
     parts.push(text(ring * slot + slot / 2, baseline + 33, style, "{number}", :middle))
   }

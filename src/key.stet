@@ -1,0 +1,159 @@
+// The teacher's page: the whole chain along a line of years, with each tree's felling year.
+import markup
+import ./chain { Tree, shared_years }
+import ./page { Paper, content_width, document, line, moved, rectangle, text }
+import ./puzzle { Puzzle }
+import ./rings { bars, slot, tallest_bar }
+import ./strips { Kind }
+
+const chart_top = 270
+const chart_height = 1530
+const max_row_height = 260
+
+// A short chain is drawn no wider than this for each year, which leaves room beside it for labels.
+const max_year_width = 20
+
+const overlap_colour = "#f6e7b4"
+
+table colour_of(kind: Kind) -> Text {
+  :wide     => "#1f5f8b"
+  :middling => "#9a9186"
+  :narrow   => "#c4501b"
+}
+
+// Where the years go across the page.
+data Timeline { first_year: Int, years: Int, width: Int }
+
+fn Timeline.new(puzzle: Puzzle) -> Timeline {
+  first_year =
+    puzzle.chain.trees.map(tree => Int(tree.first_year)).min() else panic("a chain has trees")
+  years = puzzle.chain.living_tree().last_year() - first_year + 1
+  Timeline { first_year, years, width: min(content_width, years * max_year_width) }
+}
+
+// The left edge of a year's slot.
+fn Timeline.x(self, year: Int) -> Int {
+  (content_width - @width) / 2 + (year - @first_year) * @width / @years
+}
+
+// `remake` is the options that make this puzzle again.
+pub fn draw(puzzle: Puzzle, paper: Paper, remake: Str) -> Text {
+  trees = puzzle.chain.trees
+  timeline = Timeline(puzzle)
+  row_height = min(max_row_height, chart_height / trees.size)
+  var body: List<Html> = [text(0, 116, :body, summary(puzzle)), legend()]
+
+  for link in 1..trees.size {
+    left = timeline.x(trees[link - 1].first_year)
+    right = timeline.x(trees[link].last_year() + 1)
+    top = chart_top + (link - 1) * row_height + row_height / 10
+    body.push(rectangle(left, top, right - left, 2 * row_height - row_height / 10, overlap_colour))
+  }
+
+  body.push(axis(timeline, chart_top + trees.size * row_height))
+  for link, tree in trees {
+    drawing = Html.join([draw_tree(tree, timeline, row_height), labels(puzzle, link, timeline)])
+    body.push(moved(0, chart_top + (link + 1) * row_height, "<g class='link'>\n{drawing}</g>\n"))
+  }
+
+  document(
+    paper,
+    "Key to the timbers of {puzzle.town}",
+    "{puzzle.label()} · To make it again: {remake}",
+    body,
+  )
+}
+
+fn summary(puzzle: Puzzle) -> Text {
+  oldest = puzzle.chain.trees.size - 1
+  founded = puzzle.chain.trees[oldest].last_year()
+  last_built = puzzle.chain.trees[1].last_year()
+  "The town began in {founded} with the {puzzle.beam_at(oldest).building}. Its last building was the {puzzle.beam_at(1).building}, {last_built - founded} years later."
+}
+
+fn legend() -> Html {
+  entries: List<(Text, Text)> = [
+    (colour_of(:wide), "Wide ring: a wet year"),
+    (colour_of(:middling), "Middling ring"),
+    (colour_of(:narrow), "Narrow ring: a dry year"),
+    (overlap_colour, "Years that two strips share"),
+  ]
+
+  var parts = List<Html>(), x = 0
+  for (colour, meaning) in entries {
+    parts.push(rectangle(x, 148, 28, 28, colour))
+    parts.push(text(x + 40, 172, :small, meaning))
+    x += 100 + 13 * meaning.size
+  }
+
+  Html.join(parts)
+}
+
+// Each line runs through the middle of its year's slot.
+fn axis(timeline: Timeline, bottom: Int) -> Html {
+  step = if timeline.years <= 150 { 10 } else if timeline.years <= 320 { 20 } else { 50 }
+  var parts = List<Html>()
+  for year in timeline.first_year.round_up(step)..timeline.first_year + timeline.years by step {
+    x = (timeline.x(year) + timeline.x(year + 1)) / 2
+    parts.push(line(x, chart_top - 14, x, bottom + 14, "#e6dfd3"))
+    parts.push(text(x, chart_top - 24, :small, "{year}", :middle))
+    parts.push(text(x, bottom + 44, :small, "{year}", :middle))
+  }
+
+  "<g class='axis'>\n{parts}</g>\n"
+}
+
+// Shrinks the strip's own bars to the timeline. They stand on y = 0.
+fn draw_tree(tree: Tree, timeline: Timeline, row_height: Int) -> Html {
+  across = F64(timeline.width) / F64(timeline.years * slot)
+  up = 0.8 * F64(row_height) / F64(tallest_bar)
+  left = timeline.x(tree.first_year)
+  right = timeline.x(tree.last_year() + 1)
+  """
+    <g transform="translate({left} 0) scale({across.to_fixed(5)} {up.to_fixed(5)})">
+    {bars(tree.strip, kind => colour_of(kind))}</g>
+    {line(left, 0, right, 0, page.ink)}
+    """
+}
+
+// Writes beside the tree, on the side that has more room.
+fn labels(puzzle: Puzzle, link: Size, timeline: Timeline) -> Html {
+  tree = puzzle.chain.trees[link]
+  left = timeline.x(tree.first_year)
+  right = timeline.x(tree.last_year() + 1)
+  fits_on_left = left > content_width - right
+  x = if fits_on_left { left - 20 } else { right + 20 }
+  anchor: page.Anchor = if fits_on_left { :end } else { :start }
+  Html.join([
+    text(x, -70, :label, headline(puzzle, link), anchor),
+    text(x, -35, :small, how_it_was_dated(puzzle, link), anchor),
+    text(x, -3, :small, extent(puzzle, link), anchor),
+  ])
+}
+
+fn headline(puzzle: Puzzle, link: Size) -> Text {
+  year = puzzle.chain.trees[link].last_year()
+  if link == 0 {
+    "The living oak, sampled {year}"
+  } else {
+    "{puzzle.beam_at(link).title()}, felled {year}"
+  }
+}
+
+fn how_it_was_dated(puzzle: Puzzle, link: Size) -> Text {
+  if link == 0 { return "Still standing" }
+  younger_year = puzzle.chain.trees[link - 1].last_year()
+  ring = puzzle.chain.ring_above_bark(link)
+  younger = if link == 1 { "the oak" } else { "beam {puzzle.beam_at(link - 1).letter}" }
+  "Under ring {ring} of {younger}: {younger_year} − {ring} = {younger_year - ring}"
+}
+
+fn extent(puzzle: Puzzle, link: Size) -> Text {
+  tree = puzzle.chain.trees[link]
+  span = "{tree.strip.size()} rings from {tree.first_year}"
+  if link == 0 {
+    span
+  } else {
+    "{span}, with an overlap of {shared_years(puzzle.chain.trees[link - 1], tree)}"
+  }
+}
