@@ -3,7 +3,7 @@ import markup
 import ./chain { Tree, shared_years }
 import ./page { Paper, content_width, document, line, moved, rectangle, text }
 import ./puzzle { Puzzle }
-import ./rings { bars, slot, tallest_bar }
+import ./rings { bars, overlap_colour, slot, tallest_bar }
 import ./strips { Kind }
 
 const chart_top = 270
@@ -12,8 +12,6 @@ const max_row_height = 260
 
 // A short chain is drawn no wider than this for each year, which leaves room beside it for labels.
 const max_year_width = 20
-
-const overlap_colour = "#f6e7b4"
 
 table colour_of(kind: Kind) -> Text {
   :wide     => "#1f5f8b"

@@ -8,6 +8,7 @@ import ./page { Paper }
 import ./puzzle { Puzzle, Seed }
 import ./sheets
 import ./solving
+import ./worksheet
 
 // Makes a tree-ring dating puzzle, and saves it in FOLDER as SVG pages to print.
 data Options {
@@ -26,12 +27,13 @@ const random_seeds = 1_000_000
 
 data Page { name: Text, svg: Text }
 
+const worksheet_name = "worksheet.svg"
 const key_name = "key.svg"
 
 fn sheet_name(number: Int) -> Text { "strips-{number}.svg" }
 
 fn pages_of(puzzle: Puzzle, plan: Plan, paper: Paper) -> List<Page> {
-  var pages = List<Page>()
+  var pages: List<Page> = [Page { name: worksheet_name, svg: worksheet.draw(puzzle, paper) }]
   for index, svg in sheets.draw(puzzle, paper) {
     pages.push(Page { name: sheet_name(index + 1), svg })
   }
@@ -44,7 +46,7 @@ fn pages_of(puzzle: Puzzle, plan: Plan, paper: Paper) -> List<Page> {
 // An earlier puzzle's pages go first, so that even a run that's cut short never leaves a mixture.
 fn save(folder: Path, pages: [Page]) {
   io.make_folders(folder)
-  io.remove("{folder}/{key_name}")
+  for name in [worksheet_name, key_name] { io.remove("{folder}/{name}") }
   for number in 1..=sheets.sheet_count(max_beams) { io.remove("{folder}/{sheet_name(number)}") }
   for page in pages { io.save("{folder}/{page.name}", page.svg) }
 }

@@ -10,7 +10,7 @@ fn saved(path: Str) -> Text { read_file(path) else panic("a page is missing") }
 test "saves a puzzle, and says which" with scenarios {
   with_tool(() => {
     expect run_command("out --seed 1 --year 2026") == CommandResult {
-      stdout: "Saved Ravengate, puzzle no. 1: strips-1.svg, strips-2.svg, key.svg\n",
+      stdout: "Saved Ravengate, puzzle no. 1: worksheet.svg, strips-1.svg, strips-2.svg, key.svg\n",
     }
 
     expect saved("out/strips-1.svg").contains("Ring 0 grew in 2026")
@@ -40,7 +40,7 @@ test "the options on the key make the same puzzle again" with scenarios {
     expect run_command("first --beams 4 --overlap 12").exit_code == 0
     (_, some(rest)) = saved("first/key.svg").cut_text("To make it again: ") else panic("no options")
     expect run_command("again {rest.cut('<').0}").exit_code == 0
-    for name in ["strips-1.svg", "key.svg"] {
+    for name in ["worksheet.svg", "strips-1.svg", "key.svg"] {
       expect saved("again/{name}") == saved("first/{name}")
     }
   })

@@ -3,7 +3,7 @@ import markup
 import ./forest { max_rings }
 import ./page { Paper, content_width, document, ink, line, moved, rectangle, text }
 import ./puzzle { Puzzle }
-import ./rings { bars, slot, tallest_bar, wood_colour }
+import ./rings { bars, leaf_colour, ring_numbers, slot, tallest_bar, wood_colour }
 import ./strips { Strip }
 
 const strips_per_sheet = 5
@@ -21,7 +21,6 @@ const end_width = 70
 claim 2 * end_width + max_rings * slot <= content_width
 
 const bark_colour = "#4a3524"
-const leaf_colour = "#3f7040"
 
 // All that's printed on one strip. It has no Tree, so that a beam's years can't be drawn.
 data Cutout { title: Text, date_line: Text, strip: Strip, colour: Text }
@@ -70,6 +69,7 @@ fn draw_cutout(cutout: Cutout, puzzle: Puzzle) -> Html {
   parts = [
     moved(end_width, 0, slots(cutout.strip)),
     moved(end_width, baseline, bars(cutout.strip, _ => cutout.colour)),
+    moved(end_width, baseline, ring_numbers(cutout.strip)),
     text(end_width, 54, :label, cutout.title),
     text(width / 2, 52, :small, puzzle.label(), :middle),
     text(end_width + rings_width, 54, :label, cutout.date_line, :end),
@@ -92,12 +92,6 @@ fn slots(strip: Strip) -> Html {
   for edge in 0..=strip.size() {
     parts.push(line(edge * slot, 0, edge * slot, 16, page.faint_ink))
     parts.push(line(edge * slot, title_band, edge * slot, strip_height))
-  }
-
-  for ring in 0..strip.size() {
-    number = strip.ring_number(ring)
-    style: page.Style = if number % 5 == 0 { :small_label } else { :small }
-    parts.push(text(ring * slot + slot / 2, baseline + 33, style, "{number}", :middle))
   }
 
   "<g class='slots'>\n{parts}</g>\n"

@@ -1,0 +1,137 @@
+// The children's page: the story, how to match strips, and a table for their answers.
+import markup
+import ./page { Paper, content_width, document, line, moved, rectangle, text }
+import ./puzzle { Puzzle }
+import ./rings { bars, leaf_colour, overlap_colour, ring_numbers, slot, wood_colour }
+import ./strips { Strip, Width }
+
+const line_height = 50
+const right_column = 1540
+
+// The example's two strips are cut from these rings, with an overlap of exactly the minimum.
+const example_widths: List<Width> = [
+  58, 96, 24, 94, 28, 22, 98, 60, 92, 26, 57, 95, 97, 23, 61,
+  27, 93, 59, 25, 96, 56, 94, 21, 29, 98, 60, 24, 95, 58,
+]
+
+const example_lead = 3  // How many rings the beam has before the overlap.
+const example_tail = 6  // How many the dated strip has after it.
+const example_year = 1500
+
+pub fn draw(puzzle: Puzzle, paper: Paper) -> Text {
+  min_overlap = puzzle.chain.min_overlap
+  document(paper, "The lost town of {puzzle.town}", "{puzzle.label()} · Worksheet", [
+    text(content_width, 60, :body, "Name: ____________________________", :end),
+    moved(0, 150, story(puzzle)),
+    moved(0, 420, section("Reading the rings", [
+      "A tree grows one ring a year: wide in a wet year, narrow in a dry one, or middling.",
+      "Each bar on a strip is one ring, and the taller the bar, the wider the ring.",
+      "Some trees grow faster than others, so match the pattern and not the heights.",
+    ])),
+    moved(0, 690, section("Dating a beam", steps(min_overlap))),
+    moved(0, 1260, example(min_overlap)),
+    moved(right_column, 150, answer_table(puzzle)),
+    moved(right_column, 1500, questions(puzzle)),
+  ])
+}
+
+fn section(heading: Str, lines: [Text]) -> Html {
+  var parts: List<Html> = [text(0, 0, :heading, heading)]
+  for index, words in lines {
+    parts.push(text(0, 10 + (index + 1) * line_height, :body, words))
+  }
+
+  Html.join(parts)
+}
+
+fn story(puzzle: Puzzle) -> Html {
+  section("The dig", [
+    "Drifting sand buried {puzzle.town}, and nobody remembers when it was built.",
+    "Diggers have found {puzzle.beams.size} oak beams, each from a different building, and have",
+    "taken a sample from a living oak nearby. Can you date the town?",
+  ])
+}
+
+fn steps(min_overlap: Int) -> List<Text> {
+  [
+    "1. Cut out the strips, and keep their bark on the right. Start with the living oak.",
+    "2. Slide a beam's bark end along under the oak's oldest rings, a ring at a time.",
+    "3. Look for a place where at least {min_overlap} rings overlap, and all of them match: wide",
+    "\u{a0}\u{a0}\u{a0}\u{a0}with wide, narrow with narrow. If there isn't one, try another beam.",
+    "4. Read the number of the ring above the beam's ring 0. Subtract it from the",
+    "\u{a0}\u{a0}\u{a0}\u{a0}year of the upper strip's ring 0. That's when the beam's tree was felled!",
+    "5. Tape the strips together. Now find the beam that fits under this one, and go on",
+    "\u{a0}\u{a0}\u{a0}\u{a0}until they're all in one chain. Each beam fits in only one place.",
+  ]
+}
+
+// Returns a dated strip, and a slower tree's that fits under it.
+fn example_strips(min_overlap: Int) -> (Strip, Strip) {
+  overlap_end = example_lead + min_overlap
+  dated: List<Width> =
+    example_widths[example_lead..overlap_end + example_tail].map(width => width * 3 / 2)
+  (Strip(dated), Strip(copy example_widths[..overlap_end]))
+}
+
+fn example(min_overlap: Int) -> Html {
+  (dated, beam) = example_strips(min_overlap)
+  overlap_left = example_lead * slot
+  overlap_right = beam.size() * slot
+  Html.join([
+    text(0, 0, :heading, "An example"),
+    rectangle(overlap_left, 40, overlap_right - overlap_left, 390, overlap_colour),
+    moved(overlap_left, 210, Html.join([bars(dated, _ => leaf_colour), ring_numbers(dated)])),
+    moved(0, 385, Html.join([bars(beam, _ => wood_colour), ring_numbers(beam)])),
+    text(overlap_right + 20, 340, :small, "These {min_overlap} rings match."),
+    text(
+      0,
+      490,
+      :body,
+      "Say that the upper strip's ring 0 grew in {example_year}. The beam's ring 0 is under",
+    ),
+    text(
+      0,
+      490 + line_height,
+      :body,
+      "ring {example_tail}, so its tree was felled in {example_year} − {example_tail} = {example_year - example_tail}.",
+    ),
+  ])
+}
+
+fn answer_table(puzzle: Puzzle) -> Html {
+  width = content_width - right_column
+  top = 30
+  rows_top = top + 60
+  row_height = min(190, 1140 / puzzle.beams.size)
+  bottom = rows_top + puzzle.beams.size * row_height
+  var parts: List<Html> = [
+    text(0, 0, :heading, "What we found"),
+    rectangle(0, top, width, rows_top - top, overlap_colour),
+  ]
+
+  for (x, heading) in [(0, "Beam"), (500, "Fits under"), (680, "At ring"), (850, "Felled in")] {
+    parts.push(text(x + 16, rows_top - 20, :small_label, heading))
+    parts.push(line(x, top, x, bottom, page.faint_ink))
+  }
+
+  parts.push(line(width, top, width, bottom, page.faint_ink))
+  parts.push(line(0, top, width, top, page.faint_ink))
+  parts.push(line(0, bottom, width, bottom, page.faint_ink))
+  for row, beam in puzzle.beams {
+    y = rows_top + row * row_height
+    parts.push(line(0, y, width, y, page.faint_ink))
+    parts.push(text(16, y + row_height / 2 + 12, :body, "{beam.letter}: the {beam.building}"))
+  }
+
+  Html.join(parts)
+}
+
+fn questions(puzzle: Puzzle) -> Html {
+  Html.join([
+    text(0, 0, :heading, "The story of {puzzle.town}"),
+    text(0, 60, :body, "Each building went up in the year that its tree was felled."),
+    text(0, 140, :body, "The town began in _______ with the _______________."),
+    text(0, 220, :body, "Its last building was the _______________,"),
+    text(0, 300, :body, "_______ years later."),
+  ])
+}

@@ -1,0 +1,26 @@
+import ./forest { MinOverlap, Plan }
+import ./strips { compare, shared_rings }
+
+fn invented(seed: Int, plan: Plan) -> Puzzle {
+  Puzzle.invent(seed, plan) else panic("the search gave up")
+}
+
+test "the example obeys the instructions, whatever the overlap" {
+  min_overlap: MinOverlap = each(8..=20)
+  (dated, beam) = example_strips(min_overlap)
+  expect compare(dated, beam, -example_lead) == :matching
+  expect shared_rings(dated, beam, -example_lead) == min_overlap
+  expect dated.ring_number(beam.size() - 1 - example_lead) == example_tail
+}
+
+test "the worksheet states the overlap, and has a row for each beam" (seed: u32, plan: Plan) {
+  puzzle = invented(seed, plan)
+  worksheet = draw(puzzle, :a4)
+  expect worksheet.contains("at least {plan.min_overlap} rings overlap")
+  for beam in puzzle.beams { expect worksheet.count(">{beam.letter}: the ") == 1 }
+}
+
+test "nothing on the worksheet depends on the years" (seed: u32, plan: Plan) {
+  expect draw(invented(seed, plan), :a4)
+    == draw(invented(seed, Plan { ..plan, sample_year: 1777 }), :a4)
+}
