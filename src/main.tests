@@ -15,6 +15,7 @@ test "saves a puzzle, and says which" with scenarios {
 
     expect saved("out/strips-1.svg").contains("Ring 0 grew in 2026")
     expect saved("out/strips-1.svg").contains(`width="297mm" height="210mm"`)
+    expect saved("out/strips-1.svg").contains("size: A4 landscape")
   })
 }
 
@@ -25,6 +26,7 @@ test "the options reach the pages" with scenarios {
     expect sheet.contains("Beam B") and not sheet.contains("Beam C")
     expect sheet.contains("at least 15 rings")
     expect sheet.contains(`width="279.4mm" height="215.9mm"`)
+    expect sheet.contains("size: letter landscape")
   })
 }
 

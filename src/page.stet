@@ -59,11 +59,20 @@ pub fn document(paper: Paper, title: Str, footer: Str, body: [Html]) -> Text {
   svg: Html = """
     <svg xmlns="http://www.w3.org/2000/svg" width="{millimetres(paper.width)}mm" height="{millimetres(paper.height)}mm" viewBox="0 0 {paper.width} {paper.height}" font-family="Helvetica, Arial, sans-serif">
     <title>{title}</title>
+    {print_setup(paper)}
     {rectangle(0, 0, paper.width, paper.height, "white")}{moved(left, top, content)}</svg>
 
     """
 
   svg.xml()
+}
+
+// Without this, a browser prints in portrait, and with margins of its own.
+fn print_setup(paper: Paper) -> Html {
+  match paper {
+    :a4 => "<style>@page \{ size: A4 landscape; margin: 0 }</style>"
+    :letter => "<style>@page \{ size: letter landscape; margin: 0 }</style>"
+  }
 }
 
 fn millimetres(length: Int) -> F64 { F64(length) / 10.0 }
