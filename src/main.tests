@@ -1,5 +1,5 @@
 // These tests run the real main on a simulated machine.
-import server/scenarios { CommandResult, read_file, run_command }
+import server/scenarios { CommandResult, check_concurrent, read_file, run_command }
 
 fn with_tool(scene: fn()) {
   scenarios.run(main, autostart: false, files: [("kept/notes.txt", "mine"), ("file", "")], scene)
@@ -80,4 +80,13 @@ test "a folder that can't be made is reported" with scenarios {
     expect run_command("file")
       == CommandResult { exit_code: 1, stderr: "timbers: \"file\": it isn't a folder\n" }
   })
+}
+
+test "two runs into one folder don't mix their puzzles" with scenarios {
+  with_tool(
+    () => check_concurrent(
+      "kept --seed 1 --beams 2 --year 2026",
+      "kept --seed 2 --beams 5 --year 2026",
+    )
+  )
 }
