@@ -1,6 +1,7 @@
+import ./chain { Chain }
 import ./forest { Plan }
 import ./puzzle { Beam }
-import ./chain { Chain }
+import ./samples { invented }
 import ./sketches { sketch }
 
 test "the key of a tiny puzzle, worked by hand" {
@@ -24,7 +25,7 @@ test "the key of a tiny puzzle, worked by hand" {
 }
 
 test "the key has every tree, and every beam's felling year" (seed: u32, plan: Plan) {
-  puzzle = Puzzle.invent(seed, plan) else panic("the search gave up")
+  puzzle = invented(seed, plan)
   key = draw(puzzle, :a4, "").replace("&#39;", "'")  // The Weaver's Loft is escaped.
   expect key.count("class='rings'") == plan.beams + 1
   for beam in puzzle.beams {

@@ -1,6 +1,4 @@
-fn invented(seed: Seed, plan: Plan) -> Puzzle {
-  Puzzle.invent(seed, plan) else panic("the search gave up")
-}
+import ./samples { invented }
 
 test "each buried tree is one beam, with a letter and a building of its own" (
   seed: Seed,

@@ -1,8 +1,5 @@
 import ./forest { Plan }
-
-fn invented(seed: Int, plan: Plan) -> Puzzle {
-  Puzzle.invent(seed, plan) else panic("the search gave up")
-}
+import ./samples { invented }
 
 test "every strip is on exactly one sheet" (seed: u32, plan: Plan, paper: Paper) {
   puzzle = invented(seed, plan)

@@ -1,9 +1,6 @@
 import ./forest { MinOverlap, Plan }
+import ./samples { invented }
 import ./strips { compare, shared_rings }
-
-fn invented(seed: Int, plan: Plan) -> Puzzle {
-  Puzzle.invent(seed, plan) else panic("the search gave up")
-}
 
 test "the example obeys the instructions, whatever the overlap" {
   min_overlap: MinOverlap = each(8..=20)
