@@ -6,6 +6,10 @@
 - **What matches, when each tree grows at its own rate?** A ring is judged against the widest ring on
   its own strip: wide from four fifths of it, narrow up to two fifths, and middling in between. Two
   rings match if they're of the same kind.
+- **How many beams are "several", and what is the minimum overlap?** 6 and 10 unless the user says
+  otherwise. More than 12 beams wouldn't be legible on the key's one page, and with an overlap below 8
+  that many can't reliably be told apart. The defaults always span two centuries or more, but fewer
+  beams or longer overlaps may span less.
 
 ## Rules that must always hold
 1. **A beam fits in only one place.** Wherever else I lay it against another strip, with at least the
@@ -18,3 +22,15 @@
 5. **The strips line up.** Every ring on every strip has a slot of the same size, and its bar shows
    its width.
 6. **The children's pages don't give the answer away.** Only the living tree has years on it.
+
+## Other rules
+- A strip has 44 to 54 rings, each in a 4.5 mm slot. They're numbered back from the bark, from 0.
+- Every beam still has its bark, so its last ring is its felling year. Its building dates from that year.
+- Neighbours in the chain overlap by the minimum, or by up to 7 rings more.
+- No more than three years in a row have the same weather.
+- No two trees in a puzzle grow at the same rate, and the fastest is nearly twice the slowest.
+- With three beams or more, their letters never run along the chain in either direction.
+- The children's bars are one colour for each tree. Only the key colours rings by their kind.
+- `--year` only moves the dates, and `--paper` only changes the margins. The rings stay the same.
+- Saving first removes worksheet.svg, key.svg and strips-1.svg to strips-3.svg from the folder, so that
+  no page of an earlier puzzle is left. It touches no other file. Two runs into one folder take turns.
