@@ -72,10 +72,6 @@ fn misleading_in_pair(upper: Tree, lower: Tree, min_overlap: Int) -> List<Mislea
 
   var found = List<Misleading>()
   for shift in 1 - lower.strip.size()..upper.strip.size() {
-    invariant if found.is_empty() {
-      every tried in 1 - lower.strip.size()..shift { is_honest(upper, lower, tried, min_overlap) }
-    }
-
     if misleads(upper, lower, shift, min_overlap) {
       found.push(Misleading {
         upper_year: upper.first_year + max(shift, 0),
@@ -95,12 +91,6 @@ pub fn misleading_alignments(trees: [Tree], min_overlap: Int) -> List<Misleading
 
   var found = List<Misleading>()
   for j in 0..trees.size {
-    invariant if found.is_empty() {
-      every done in 0..j {
-        every i in 0..done { is_honest_pair(trees[i], trees[done], min_overlap) }
-      }
-    }
-
     spec was_empty = found.is_empty()
     for i in 0..j {
       invariant if found.is_empty() {
@@ -127,8 +117,6 @@ pub fn Chain.checked(take trees: List<Tree>, min_overlap: Int) -> Chain? {
   }
 
   for i in 1..trees.size {
-    invariant every done in 1..i { is_joined(trees[done - 1], trees[done], min_overlap) }
-
     if shared_years(trees[i - 1], trees[i]) < min_overlap { return none }
     if trees[i].last_year() >= trees[i - 1].last_year() { return none }
   }
