@@ -11,6 +11,9 @@ pub table Paper | width: Int | height: Int {
 pub const content_width = 2590
 pub const content_height = 1900
 
+// The footer is below this.
+pub const body_bottom = content_height - 40
+
 pub const ink = "#33261c"
 pub const faint_ink = "#6f6257"
 pub const rule_colour = "#cfc4b4"

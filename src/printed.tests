@@ -18,6 +18,15 @@ pub data Mark {
 
 pub fn Mark.width(self) -> F64 { @right - @left }
 pub fn Mark.height(self) -> F64 { @bottom - @top }
+pub fn Mark.middle(self) -> F64 { (@left + @right) / 2.0 }
+
+pub fn Mark.is_inside(self, other: Mark) -> Bool {
+  other.left <= @left and @right <= other.right and other.top <= @top and @bottom <= other.bottom
+}
+
+pub fn Mark.overlaps(self, other: Mark) -> Bool {
+  other.left < @right and @left < other.right and other.top < @bottom and @top < other.bottom
+}
 
 // Returns the marks in the order that they're painted.
 pub fn marks_of(svg: Str) -> List<Mark> {
@@ -50,6 +59,17 @@ pub fn groups(marks: [Mark], class: Str) -> List<List<Mark>> {
 pub fn only_group(marks: [Mark], class: Str) -> List<Mark> {
   [group] = groups(marks, class) else panic("there should be exactly one such group")
   group
+}
+
+pub fn words_of(marks: [Mark]) -> List<Text> {
+  marks.filter(mark => mark.shape == :text).map(mark => mark.words)
+}
+
+// Returns the one text that starts with these words.
+pub fn text_starting(marks: [Mark], start: Str) -> Mark {
+  [found] = marks.filter(mark => mark.words.starts_with(start))
+    else panic("there should be exactly one such text")
+  found
 }
 
 const known_attributes: List<Text> = [

@@ -1,7 +1,7 @@
 // The sheets of strips that children cut out.
 import markup
 import ./forest { max_rings }
-import ./page { Paper, content_width, document, ink, line, moved, rectangle, text }
+import ./page { Paper, body_bottom, content_width, document, ink, line, moved, rectangle, text }
 import ./puzzle { Puzzle }
 import ./rings { bars, leaf_colour, ring_numbers, slot, tallest_bar, wood_colour }
 import ./strips { Strip }
@@ -18,7 +18,9 @@ const strip_height = baseline + 46
 // The ends are wider than a slot, so that neither can be taken for a ring.
 const end_width = 70
 
+// The longest strip fits across a sheet, and a sheet's last strip ends above the footer.
 claim 2 * end_width + max_rings * slot <= content_width
+claim first_strip_top + strips_per_sheet * (strip_height + strip_gap) - strip_gap <= body_bottom
 
 const bark_colour = "#4a3524"
 

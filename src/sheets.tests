@@ -1,5 +1,15 @@
 import ./forest { Plan }
-import ./samples { invented }
+import ./printed { Mark, groups, marks_of, only_group, text_starting, words_of }
+import ./samples { invented, telling_plans }
+
+// Returns each strip's marks, in the order that they're printed.
+fn printed_strips(puzzle: Puzzle) -> List<List<Mark>> {
+  draw(puzzle, :a4).flat_map(sheet => groups(marks_of(sheet), "strip"))
+}
+
+fn dashed_line(strip: [Mark]) -> Mark {
+  strip.first_where(mark => mark.colour == "none") else panic("a strip has a line to cut along")
+}
 
 test "every strip is on exactly one sheet" (seed: u32, plan: Plan, paper: Paper) {
   puzzle = invented(seed, plan)
@@ -18,4 +28,53 @@ test "nothing on the sheets depends on the years, but the living tree's date" (
   early = draw(invented(seed, Plan { ..plan, sample_year: 1500 }), :a4).join("")
   late = draw(invented(seed, Plan { ..plan, sample_year: 2026 }), :a4).join("")
   expect early.replace("Ring 0 grew in 1500", "Ring 0 grew in 2026") == late
+}
+
+test "each strip shows the rings of the tree that it names, oldest first" (seed: u32, plan: Plan) {
+  puzzle = invented(seed, plan)
+  strips = printed_strips(puzzle)
+  named = [(Text("The living oak"), Size(0))] + puzzle.beams.map(beam => (beam.title(), beam.link))
+  for (name, link) in named {
+    [strip] = strips.filter(marks => words_of(marks).has(name)) else panic("it's on one strip")
+    expect only_group(strip, "rings").map(bar => bar.height())
+      == puzzle.chain.trees[link].strip.widths.map(width => F64(width))
+  }
+}
+
+test "on paper, each bar stands alone in a 4.5 mm slot, over its own number" {
+  for strip in printed_strips(invented(1, each(telling_plans))) {
+    drawn = only_group(strip, "rings")
+    numbers = only_group(strip, "numbers")
+    var edges = only_group(strip, "slots").map(edge => edge.left)
+    edges.dedup()
+    expect numbers.size == drawn.size and edges.size == drawn.size + 1
+    for ring, bar in drawn {
+      expect edges[ring + 1] - edges[ring] == 45.0
+      expect edges[ring] < bar.left and bar.right < edges[ring + 1]
+      expect bar.bottom == drawn[0].bottom
+      expect bar.left < numbers[ring].middle() < bar.right and numbers[ring].top > bar.bottom
+      expect numbers[ring].words == "{drawn.size - 1 - ring}"
+    }
+
+    expect text_starting(strip, "OLDEST RING").middle() < edges[0]
+    expect text_starting(strip, "BARK").middle() > edges[drawn.size]
+  }
+}
+
+test "every strip is whole on its page, and cutting it out takes nothing else" {
+  puzzle = invented(2, each(telling_plans))
+  paper = each(Paper.all)
+  for sheet in draw(puzzle, paper) {
+    marks = marks_of(sheet)[1..]  // The first is the white paper.
+    strips = groups(marks, "strip")
+    for strip in strips {
+      cut = dashed_line(strip)
+      expect 100.0 <= cut.left and cut.right <= F64(paper.width - 100)
+      expect 100.0 <= cut.top and cut.bottom <= F64(paper.height - 100)
+      expect strip.all(mark => mark.is_inside(cut))
+      expect marks.all(
+        mark => mark.groups.get("strip") == cut.groups.get("strip") or not mark.overlaps(cut)
+      )
+    }
+  }
 }
