@@ -32,6 +32,13 @@ pub data Puzzle { seed: Seed, town: Text, chain: Chain, beams: List<Beam> }
 pub fn Puzzle.invent(seed: Seed, plan: Plan) -> Puzzle? {
   claim if result is some(puzzle) { puzzle.chain.min_overlap == plan.min_overlap }
 
+  // Each buried tree is exactly one beam, and their letters don't give the order away.
+  claim if result is some(puzzle) { puzzle.beams.size == plan.beams }
+  claim if result is some(puzzle) { has_each_link(puzzle.beams.map(beam => beam.link)) }
+  claim if result is some(puzzle) and plan.beams > 2 {
+    is_out_of_order(puzzle.beams.map(beam => beam.link))
+  }
+
   var rng = random.new(seed)
   town = pick(edit rng, town_starts) + pick(edit rng, town_ends)
   chain = try grow_chain(edit rng, plan)
@@ -59,9 +66,24 @@ pub fn Beam.title(self) -> Text { "Beam {@letter}: the {@building}" }
 
 fn pick(edit rng: Rng, words: [Text]) -> Text { words[rng.below(words.size)] }
 
+spec fn has_each_link(links: [Size]) -> Bool {
+  every link in 1..=links.size {
+    any i in 0..links.size { links[i] == link }
+  }
+}
+
+// Somewhere the links go up, and somewhere they go down.
+spec fn is_out_of_order(links: [Size]) -> Bool {
+  (any i in 1..links.size { links[i - 1] < links[i] })
+    and any i in 1..links.size { links[i - 1] > links[i] }
+}
+
 // The letters mustn't run along the chain in either direction. With two beams, that can't be
 // helped.
 fn shuffled_links(edit rng: Rng, count: BeamCount) -> List<Size> {
+  claim result.size == count and has_each_link(result)
+  claim count == 2 or is_out_of_order(result)
+
   var links: List<Size> = List.filled_by(count, i => i + 1)
   loop {
     rng.shuffle(edit links)

@@ -16,6 +16,37 @@ test "the letters don't give the order away" {
   expect links != [1, 2, 3] and links != [3, 2, 1]
 }
 
+// Returns the beams' places in the chain, as a child would see them after sorting by the clue.
+fn links_by(puzzle: Puzzle, clue: Clue) -> List<Size> {
+  puzzle.beams
+    .sorted_by(beam => match clue {
+      :letter => Int(beam.letter)
+      :building => buildings.find(beam.building) else panic("it's one of the buildings")
+      :length => puzzle.tree_of(beam).strip.size()
+      :tallest_bar => Int(puzzle.tree_of(beam).strip.widths.max() else panic("a strip has rings"))
+    })
+    .map(beam => beam.link)
+}
+
+type Clue = letter | building | length | tallest_bar
+
+test "sorting the beams by anything but their pattern is no better than a guess" {
+  plan = Plan { beams: 3, min_overlap: 20, sample_year: 2026 }
+  puzzles = List.filled_by(240, seed => invented(seed, plan))
+  for clue in Clue.all {
+    var counts = Map<List<Size>, Int>()
+    for puzzle in puzzles { counts.increment(links_by(puzzle, clue)) }
+
+    // Three beams have six orders, and the letters avoid two of them.
+    orders = if clue == :letter { 4 } else { 6 }
+    expect counts.size == orders
+    expect counts.values().all(count => count < 2 * puzzles.size / orders)
+    if clue == :letter {
+      expect not counts.has([1, 2, 3]) and not counts.has([3, 2, 1])
+    }
+  }
+}
+
 test "a seed repeats its puzzle, and another seed doesn't" {
   plan = Plan { beams: 6, min_overlap: 10, sample_year: 2026 }
   rings = invented(7, plan).chain.living_tree().strip.widths

@@ -49,6 +49,13 @@ pub fn draw(puzzle: Puzzle, paper: Paper) -> List<Text> {
 }
 
 fn cutouts(puzzle: Puzzle) -> List<Cutout> {
+  // The beams keep the order of their letters, and each has its own tree's rings.
+  claim result.size == puzzle.beams.size + 1 and result[0].strip == puzzle.chain.trees[0].strip
+  claim every i, beam in puzzle.beams {
+    result[i + 1].title == beam.title()
+      and result[i + 1].strip == puzzle.chain.trees[beam.link].strip
+  }
+
   living = puzzle.chain.living_tree()
   first = Cutout {
     title: "The living oak",

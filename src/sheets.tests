@@ -78,3 +78,48 @@ test "every strip is whole on its page, and cutting it out takes nothing else" {
     }
   }
 }
+
+test "the strips come in the order of their letters, and say nothing more about a beam" (
+  seed: u32,
+  plan: Plan,
+) {
+  puzzle = invented(seed, plan)
+  strips = printed_strips(puzzle)
+  expect strips.size == plan.beams + 1
+  for at, strip in strips {
+    (title, date_line) = if at == 0 {
+      (Text("The living oak"), "Ring 0 grew in {plan.sample_year}")
+    } else {
+      (
+        "Beam {Char(u8(64 + at))}: the {puzzle.beams[at - 1].building}",
+        Text("Felled in __________"),
+      )
+    }
+
+    expect words_of(strip.filter(mark => not mark.groups.has("numbers")))
+      == [title, "{puzzle.town}, puzzle no. {seed}", date_line, "OLDEST RING", "BARK"]
+  }
+}
+
+test "around the strips, a sheet says nothing about the beams" (seed: u32, plan: Plan) {
+  puzzle = invented(seed, plan)
+  sheets = draw(puzzle, :a4)
+  for at, sheet in sheets {
+    expect words_of(marks_of(sheet).filter(mark => not mark.groups.has("strip"))) == [
+      "The timbers of {puzzle.town}",
+      "Cut along the dashed lines. Strips only match if they share at least {plan.min_overlap} rings.",
+      "{puzzle.town}, puzzle no. {seed} · Sheet {at + 1} of {sheets.size} · Print every sheet at the same size.",
+    ]
+  }
+}
+
+test "no colour or indent hints at a ring's kind or a beam's place" (seed: u32, plan: Plan) {
+  strips = printed_strips(invented(seed, plan))
+  for strip in strips {
+    expect Set.of(only_group(strip, "rings").map(bar => bar.colour)).size == 1
+    expect dashed_line(strip).left == dashed_line(strips[0]).left
+  }
+
+  palettes = strips[1..].map(strip => Set.of(strip.map(mark => mark.colour)))
+  expect palettes.all(palette => palette == palettes[0])
+}

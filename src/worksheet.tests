@@ -1,4 +1,5 @@
 import ./forest { MinOverlap, Plan }
+import ./puzzle { Beam }
 import ./samples { invented }
 import ./strips { compare, shared_rings }
 
@@ -20,4 +21,15 @@ test "the worksheet states the overlap, and has a row for each beam" (seed: u32,
 test "nothing on the worksheet depends on the years" (seed: u32, plan: Plan) {
   expect draw(invented(seed, plan), :a4)
     == draw(invented(seed, Plan { ..plan, sample_year: 1777 }), :a4)
+}
+
+test "nothing on the worksheet depends on the chain, or on which beam is where" (
+  seed: u32,
+  other_seed: u32,
+  plan: Plan,
+) {
+  puzzle = invented(seed, plan)
+  other = invented(other_seed, plan)
+  beams = List.filled_by(plan.beams, i => Beam { ..puzzle.beams[i], link: other.beams[i].link })
+  expect draw(Puzzle { ..puzzle, chain: other.chain, beams }, :a4) == draw(puzzle, :a4)
 }
