@@ -29,6 +29,60 @@ test "each tree grows at its own rate" (seed: u32, plan: Plan) {
   expect Set.of(rates).size == plan.beams + 1
 }
 
+test "a ring is as wide as its year's weather and its own tree's rate make it" (
+  seed: u32,
+  plan: Plan,
+) {
+  var rng = random.new(seed)
+  samples = cut_samples(edit rng, plan)
+  weather = Weather.invent(edit rng, samples[plan.beams].first_year, plan.sample_year)
+  for at, tree in grow(samples, weather) {
+    rate = samples[at].rate
+    for ring, width in tree.strip.widths {
+      growth = weather.growth_in(tree.first_year + ring)
+      expect (growth - 2) * rate / 100 <= width <= (growth + 2) * rate / 100
+
+      // Wet years give wide rings, and dry years narrow ones.
+      expect (tree.strip.kinds[ring] == :wide) == (growth > 80)
+      expect (tree.strip.kinds[ring] == :narrow) == (growth < 40)
+    }
+  }
+}
+
+// A tree's widest ring is from a wet year, and so is 90% to 100% of its rate.
+test "the finished trees' rates are spread evenly, from 1.1 to 2 mm a year" (
+  seed: u32,
+  plan: Plan,
+) {
+  widest_rings =
+    chain_for(seed, plan).trees.map(tree => tree.strip.widths.max() else panic("a strip has rings"))
+  for rank, widest in widest_rings.sorted() {
+    rate = 110 + 90 * rank / plan.beams
+    expect rate * 90 / 100 <= widest <= rate
+  }
+}
+
+test "neighbours overlap by the minimum or up to 7 rings more, and by each of those often" {
+  plan = Plan { beams: 4, min_overlap: each(8, 14, 20), sample_year: 2026 }
+  var counts = Map<Int, Int>(), varied = 0
+  for seed in 0..40 {
+    trees = chain_for(seed, plan).trees
+    overlaps = List.filled_by(4, i => trees[i + 1].last_year() - trees[i].first_year + 1)
+    for shared in overlaps { counts.increment(shared - plan.min_overlap) }
+    if Set.of(overlaps).size > 1 { varied += 1 }
+  }
+
+  expect counts.keys().sorted() == [0, 1, 2, 3, 4, 5, 6, 7]
+  expect counts.values().all(count => count >= 8)  // The average is 20.
+  expect varied >= 38
+}
+
+test "no finished strip has more than three rings of a kind in a row" (seed: u32, plan: Plan) {
+  for tree in chain_for(seed, plan).trees {
+    expect tree.strip.kinds.chunks_by(kind => kind).all(spell => spell.size <= 3)
+  }
+}
+
 test "no ring is a close call between two kinds" (seed: u32) {
   for tree in chain_for(seed, usual).trees {
     widest = tree.strip.widths.max() else panic("a strip has rings")
