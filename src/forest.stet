@@ -1,7 +1,7 @@
 // Cuts overlapping samples from trees that grew in the same weather, and replaces the stretches of
 // weather that would mislead. A slip here can't make a puzzle unfair: its Chain would be refused.
 import random { Rng }
-import ./chain { Chain, Misleading, Tree, Year, misleading_alignments }
+import ./chain { Chain, Misleading, Tree, Year, misleading_alignments, shared_years }
 import ./strips { Strip }
 import ./weather { Weather }
 
@@ -40,9 +40,30 @@ const max_replacements = 20_000
 // What's fixed about a tree, whatever the weather. It has a quirk for each of its rings.
 data Sample { first_year: Year, rate: Int, quirks: List<Int> }
 
+spec fn Sample.last_year(self) -> Int { @first_year + @quirks.size - 1 }
+
+spec fn reaches(younger: Sample, older: Sample, min_overlap: Int) -> Bool {
+  min_overlap <= older.last_year() - younger.first_year + 1 <= min_overlap + 7
+}
+
 // Returns none if the search gives up, which it hasn't been seen to do.
 pub fn grow_chain(edit rng: Rng, plan: Plan) -> Chain? {
   claim if result is some(chain) { chain.min_overlap == plan.min_overlap }
+
+  // The chain is the one that was asked for. The limits here are the ones in NOTES.md.
+  claim if result is some(chain) {
+    chain.trees.size == plan.beams + 1 and chain.trees[0].last_year() == plan.sample_year
+  }
+
+  claim if result is some(chain) {
+    every tree in chain.trees { 44 <= tree.strip.widths.size <= 54 }
+  }
+
+  claim if result is some(chain) {
+    every i in 1..chain.trees.size {
+      plan.min_overlap <= shared_years(chain.trees[i - 1], chain.trees[i]) <= plan.min_overlap + 7
+    }
+  }
 
   samples = cut_samples(edit rng, plan)
   var weather = Weather.invent(edit rng, samples[plan.beams].first_year, plan.sample_year)
@@ -52,6 +73,15 @@ pub fn grow_chain(edit rng: Rng, plan: Plan) -> Chain? {
 
 // Returns the living tree's sample, and then each beam's, from the youngest to the oldest.
 fn cut_samples(edit rng: Rng, plan: Plan) -> List<Sample> {
+  claim result.size == plan.beams + 1 and result[0].last_year() == plan.sample_year
+  claim every sample in result { 44 <= sample.quirks.size <= 54 }
+  claim every i in 1..result.size { reaches(result[i - 1], result[i], plan.min_overlap) }
+
+  // No two trees grow at the same rate.
+  claim every j in 0..result.size {
+    every i in 0..j { result[i].rate != result[j].rate }
+  }
+
   var rates = List.filled_by(
     plan.beams + 1,
     i => slowest_rate + (fastest_rate - slowest_rate) * i / plan.beams,
@@ -59,7 +89,17 @@ fn cut_samples(edit rng: Rng, plan: Plan) -> List<Sample> {
   rng.shuffle(edit rates)
 
   var samples = List<Sample>(), last_year: Int = plan.sample_year
-  for rate in rates {
+  for at, rate in rates {
+    invariant samples.size == at and every i in 0..at { samples[i].rate == rates[i] }
+    invariant every sample in samples { 44 <= sample.quirks.size <= 54 }
+    invariant every i in 1..at { reaches(samples[i - 1], samples[i], plan.min_overlap) }
+    invariant if at == 0 {
+      last_year == plan.sample_year
+    } else {
+      samples[0].last_year() == plan.sample_year
+        and 0 <= last_year - samples[at - 1].first_year + 1 - plan.min_overlap <= 7
+    }
+
     rings = rng.between(min_rings, max_rings)
     first_year = last_year - rings + 1
     quirks = List.filled_by(rings, _ => rng.between(-max_quirk, max_quirk))
@@ -71,6 +111,19 @@ fn cut_samples(edit rng: Rng, plan: Plan) -> List<Sample> {
 }
 
 fn grow(samples: [Sample], weather: Weather) -> List<Tree> {
+  // Each tree has one ring for each year of its sample, which grew at that tree's own rate.
+  claim result.size == samples.size
+  claim every i, sample in samples {
+    result[i].first_year == sample.first_year and result[i].strip.widths.size == sample.quirks.size
+  }
+
+  claim every i, sample in samples {
+    every ring, width in result[i].strip.widths {
+      width
+        == (weather.growth_in(sample.first_year + ring) + sample.quirks[ring]) * sample.rate / 100
+    }
+  }
+
   samples.map(sample => Tree {
     first_year: sample.first_year,
     strip: Strip(List.filled_by(sample.quirks.size, ring => {

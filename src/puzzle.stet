@@ -31,6 +31,10 @@ pub data Puzzle { seed: Seed, town: Text, chain: Chain, beams: List<Beam> }
 // The same seed and plan always give the same puzzle. Returns none if no fair chain was found.
 pub fn Puzzle.invent(seed: Seed, plan: Plan) -> Puzzle? {
   claim if result is some(puzzle) { puzzle.chain.min_overlap == plan.min_overlap }
+  claim if result is some(puzzle) {
+    puzzle.chain.trees.size == plan.beams + 1
+      and puzzle.chain.trees[0].last_year() == plan.sample_year
+  }
 
   // Each buried tree is exactly one beam, and their letters don't give the order away.
   claim if result is some(puzzle) { puzzle.beams.size == plan.beams }
