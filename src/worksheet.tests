@@ -1,4 +1,5 @@
 import ./forest { MinOverlap, Plan }
+import ./printed { groups, marks_of, text_starting, words_of }
 import ./puzzle { Beam }
 import ./samples { invented }
 import ./strips { compare, shared_rings }
@@ -11,11 +12,66 @@ test "the example obeys the instructions, whatever the overlap" {
   expect dated.ring_number(beam.size() - 1 - example_lead) == example_tail
 }
 
+fn worksheet_for(min_overlap: MinOverlap) -> Text {
+  draw(invented(1, Plan { beams: 2, min_overlap, sample_year: 2026 }), :a4)
+}
+
+test "following the instructions on the printed example gives its printed answer" {
+  min_overlap: MinOverlap = each(8..=20)
+  marks = marks_of(worksheet_for(min_overlap))
+  [upper, lower] = groups(marks, "rings") else panic("the example has two strips")
+  [upper_numbers, lower_numbers] = groups(marks, "numbers") else panic("both have numbers")
+  expect lower.all(bar => bar.top > upper_numbers[0].bottom)
+
+  // Step 3: the shaded rings are the ones that overlap, and they're in the same proportion.
+  shade = marks.first_where(mark => mark.colour == overlap_colour) else panic("it's shaded")
+  above = upper.filter(bar => bar.is_inside(shade))
+  below = lower.filter(bar => bar.is_inside(shade))
+  expect above.size == min_overlap and above.map(bar => bar.left) == below.map(bar => bar.left)
+  expect upper.count(bar => lower.any(other => other.left == bar.left)) == min_overlap
+  for ring, bar in above { expect 1.45 < bar.height() / below[ring].height() < 1.55 }
+  expect words_of(marks).has("These {min_overlap} rings match.")
+
+  // Step 4: read the number of the ring above the beam's ring 0, and subtract it.
+  bark = text_starting(lower_numbers, "0").middle()
+  expect lower[lower.size - 1].left < bark < lower[lower.size - 1].right
+  number = upper_numbers.first_where(mark => mark.middle() == bark) else panic("a ring is above")
+  ring = number.words.to_int() else panic("it's a number")
+  expect ring == upper.count(bar => bar.left > bark)
+  expect words_of(marks)
+    .join(" ")
+    .contains(
+      "Say that the upper strip's ring 0 grew in 1500. The beam's ring 0 is under ring {ring}, so its tree was felled in 1500 − {ring} = {1500 - ring}."
+    )
+}
+
+// test/solve.py and the claims on `Chain.ring_above_bark` take these to be the method, so a change
+// in their meaning has to be made there too.
+test "the instructions give the method that's known to find the key's years" {
+  said = words_of(marks_of(worksheet_for(12))).join(" ").replace("\u{a0}", "")
+  expect said.contains(
+    each(
+      "wide in a wet year, narrow in a dry one",
+      "the taller the bar, the wider the ring",
+      "keep their bark on the right. Start with the living oak.",
+      "Slide a beam's bark end along under the oak's oldest rings",
+      "at least 12 rings overlap, and all of them match: wide with wide, narrow with narrow.",
+      "Read the number of the ring above the beam's ring 0. Subtract it from the year of the upper strip's ring 0.",
+      "Now find the beam that fits under this one",
+    )
+  )
+}
+
 test "the worksheet states the overlap, and has a row for each beam" (seed: u32, plan: Plan) {
   puzzle = invented(seed, plan)
   worksheet = draw(puzzle, :a4)
   expect worksheet.contains("at least {plan.min_overlap} rings overlap")
   for beam in puzzle.beams { expect worksheet.count(">{beam.letter}: the ") == 1 }
+
+  words = words_of(marks_of(worksheet))
+  expect words.filter(row => row.contains(": the "))
+    == puzzle.beams.map(beam => "{beam.letter}: the {beam.building}")
+  expect words.any(row => row.contains("found {plan.beams} oak beams"))
 }
 
 test "nothing on the worksheet depends on the years" (seed: u32, plan: Plan) {
