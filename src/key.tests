@@ -1,5 +1,6 @@
 import ./chain { Chain }
 import ./forest { Plan }
+import ./printed { Mark, groups, marks_of, only_group, text_starting, words_of }
 import ./puzzle { Beam }
 import ./samples { invented }
 import ./sketches { sketch }
@@ -30,5 +31,101 @@ test "the key has every tree, and every beam's felling year" (seed: u32, plan: P
   expect key.count("class='rings'") == plan.beams + 1
   for beam in puzzle.beams {
     expect key.count("{beam.title()}, felled {puzzle.tree_of(beam).last_year()}<") == 1
+  }
+}
+
+// Returns the square that's nearest to the left of these words in the legend.
+fn swatch(marks: [Mark], meaning: Str) -> Mark {
+  words = text_starting(marks, meaning)
+  marks
+      .filter(mark => mark.right < words.left and mark.top < words.bottom < mark.bottom)
+      .max_by(mark => mark.right)
+    else panic("each meaning has a swatch")
+}
+
+test "the legend's colours are the ones that the rings are drawn in" (seed: u32, plan: Plan) {
+  puzzle = invented(seed, plan)
+  marks = marks_of(draw(puzzle, :a4, ""))
+  wide = swatch(marks, "Wide ring: a wet year").colour
+  middling = swatch(marks, "Middling ring").colour
+  narrow = swatch(marks, "Narrow ring: a dry year").colour
+  shared = swatch(marks, "Years that two strips share").colour
+  expect Set.of([wide, middling, narrow, shared]).size == 4
+
+  rows = groups(marks, "rings")
+  for link, tree in puzzle.chain.trees {
+    expect rows[link].map(bar => bar.colour) == tree.strip.kinds.map(kind => match kind {
+      :wide => wide
+      :middling => middling
+      :narrow => narrow
+    })
+  }
+}
+
+test "the shading covers just the rings that two neighbours share" (seed: u32, plan: Plan) {
+  puzzle = invented(seed, plan)
+  trees = puzzle.chain.trees
+  marks = marks_of(draw(puzzle, :a4, ""))
+  sample = swatch(marks, "Years that two strips share")
+  shades = marks.filter(mark => mark.colour == sample.colour and mark != sample)
+  expect shades.size == plan.beams
+  for at, shade in shades {
+    for link, row in groups(marks, "rings") {
+      for ring, bar in row {
+        year = trees[link].first_year + ring
+        is_shared =
+          at <= link <= at + 1 and trees[at].first_year <= year <= trees[at + 1].last_year()
+        is_shaded = shade.left < bar.middle() < shade.right and shade.top < bar.top < shade.bottom
+        expect is_shaded == is_shared
+      }
+    }
+  }
+}
+
+test "on paper, a year's line runs through the rings that grew in it" (seed: u32, plan: Plan) {
+  puzzle = invented(seed, plan)
+  marks = marks_of(draw(puzzle, :a4, ""))
+  axis = only_group(marks, "axis")
+  lines = axis.filter(mark => mark.shape == :line)
+  for link, row in groups(marks, "rings") {
+    half_slot = (row[1].left - row[0].left) / 2.0
+    for label in axis.filter(mark => mark.shape == :text) {
+      expect lines.any(mark => mark.left == label.middle() and mark.right == mark.left)
+      year = label.words.to_int() else panic("it's a year")
+      if row.get(year - puzzle.chain.trees[link].first_year) is some(bar) {
+        expect (bar.middle() - label.middle()).abs() < half_slot
+      }
+    }
+  }
+
+  expect lines.size >= 5
+}
+
+test "each tree's bars are to the key's one scale, and beside its own words" (
+  seed: u32,
+  plan: Plan,
+) {
+  puzzle = invented(seed, plan)
+  rows = groups(marks_of(draw(puzzle, :a4, "")), "link")
+  oak = puzzle.chain.trees[0].strip
+  expect words_of(rows[0]) == [
+    "The living oak, sampled {plan.sample_year}",
+    "Still standing",
+    "{oak.size()} rings from {plan.sample_year - oak.size() + 1}",
+  ]
+
+  scale = only_group(rows[0], "rings")[0].height() / F64(oak.widths[0])
+  expect scale > 0.4
+  for link, row in rows {
+    for ring, bar in only_group(row, "rings") {
+      expect (bar.height() - scale * F64(puzzle.chain.trees[link].strip.widths[ring])).abs() < 0.001
+    }
+
+    if link > 0 {
+      expect words_of(row)[0].starts_with(puzzle.beam_at(link).title())
+      expect row.all(mark => mark.top > only_group(rows[link - 1], "rings")[0].bottom)
+    }
+
+    expect row.all(mark => mark.bottom < only_group(row, "rings")[0].bottom + 0.001)
   }
 }
