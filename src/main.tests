@@ -1,5 +1,7 @@
 // These tests run the real main on a simulated machine.
 import server/scenarios { CommandResult, check_concurrent, read_file, run_command }
+import ./printed { marks_of }
+import ./samples { invented }
 
 fn with_tool(scene: fn()) {
   scenarios.run(main, autostart: false, files: [("kept/notes.txt", "mine"), ("file", "")], scene)
@@ -89,4 +91,60 @@ test "two runs into one folder don't mix their puzzles" with scenarios {
       "kept --seed 2 --beams 5 --year 2026",
     )
   )
+}
+
+test "every page prints at its true size, with nothing within 7 mm of an edge" (
+  seed: Seed,
+  plan: Plan,
+  paper: Paper,
+) {
+  (size, width, height) = match paper {
+    :a4 => (`width="297mm" height="210mm" viewBox="0 0 2970 2100"`, 2970.0, 2100.0)
+    :letter => (`width="279.4mm" height="215.9mm" viewBox="0 0 2794 2159"`, 2794.0, 2159.0)
+  }
+
+  for page in pages_of(invented(seed, plan), plan, paper) {
+    expect page.svg.contains(size)
+    for mark in marks_of(page.svg)[1..].map(mark => mark.inked()) {  // The first is the paper.
+      expect 70.0 <= mark.left and mark.right <= width - 70.0
+      expect 70.0 <= mark.top and mark.bottom <= height - 70.0
+      expect mark.colour != "white" or mark.words == "BARK"
+    }
+  }
+}
+
+test "no bar or word is painted over" (seed: Seed, plan: Plan) {
+  for page in pages_of(invented(seed, plan), plan, :letter) {
+    solid = marks_of(page.svg)
+      .filter(mark => mark.shape != :line and mark.colour != "none")
+      .map(mark => mark.inked())
+    for at, mark in solid {
+      if mark.shape == :text or mark.groups.has("rings") {
+        expect solid[at + 1..].filter(later => later.overlaps(mark)) == []
+      }
+    }
+  }
+}
+
+test "the paper only changes the margins" (seed: Seed, plan: Plan) {
+  puzzle = invented(seed, plan)
+  on_letter = pages_of(puzzle, plan, :letter)
+  for at, page in pages_of(puzzle, plan, :a4) {
+    a4 = marks_of(page.svg)[1..]
+    letter = marks_of(on_letter[at].svg)[1..]
+    expect letter.size == a4.size
+    for index, mark in a4 {
+      other = letter[index]
+      expect (other.words, other.colour) == (mark.words, mark.colour)
+
+      // Letter paper is 17.6 mm narrower and 5.9 mm higher.
+      moves = [
+        other.left - mark.left,
+        other.right - mark.right,
+        other.top - mark.top,
+        other.bottom - mark.bottom,
+      ]
+      expect moves.map(move => move.round()) == [-88.0, -88.0, 29.0, 29.0]
+    }
+  }
 }

@@ -13,6 +13,9 @@ pub data Mark {
   bottom: F64,
   colour: Text,
   words: Text,
+  font_size: F64,
+  anchor: Text,
+  is_turned: Bool,
   groups: Map<Text, Int>,  // For each class of group that it's in, which group that is.
 }
 
@@ -26,6 +29,21 @@ pub fn Mark.is_inside(self, other: Mark) -> Bool {
 
 pub fn Mark.overlaps(self, other: Mark) -> Bool {
   other.left < @right and @left < other.right and other.top < @bottom and @top < other.bottom
+}
+
+// Widens a text's box to roughly what its letters cover, taking each to be half as wide as the font
+// is high. Other marks, and the turned words at a strip's ends, stay as they are.
+pub fn Mark.inked(self) -> Mark {
+  if @shape != :text or @is_turned { return self }
+  length = 0.5 * @font_size * F64(@words.char_count())
+  left = match @anchor {
+    "start" => @left
+    "middle" => @left - length / 2.0
+    "end" => @left - length
+    else => panic("an unknown anchor")
+  }
+
+  Mark { ..self, left, right: left + length, top: @bottom - 0.7 * @font_size }
 }
 
 // Returns the marks in the order that they're painted.
@@ -150,6 +168,9 @@ fn mark_of(tag: Tag, words: Str, frame: Frame) -> Mark {
     bottom: frame.y + frame.down * bottom,
     colour: tag.get(if shape == :line { "stroke" } else { "fill" }),
     words: words.trim().replace("&#39;", "'"),
+    font_size: frame.down * tag.length("font-size"),
+    anchor: tag.get("text-anchor"),
+    is_turned: tag.get("transform").contains("rotate"),
     groups: frame.groups,
   }
 }
