@@ -21,6 +21,23 @@ test "saves a puzzle, and says which" with scenarios {
   })
 }
 
+test "each file holds its own page, for 6 beams and an overlap of 10 by default" with scenarios {
+  puzzle = invented(1, Plan { beams: 6, min_overlap: 10, sample_year: 2026 })
+  with_tool(() => {
+    expect run_command("out --seed 1 --year 2026").exit_code == 0
+    expect saved("out/worksheet.svg") == worksheet.draw(puzzle, :a4)
+    expect [saved("out/strips-1.svg"), saved("out/strips-2.svg")] == sheets.draw(puzzle, :a4)
+    expect saved("out/key.svg")
+      == key.draw(puzzle, :a4, "--seed 1 --beams 6 --overlap 10 --year 2026")
+  })
+}
+
+test "without a seed, each run makes a new puzzle" with scenarios {
+  with_tool(() => {
+    expect run_command("out --beams 2").stdout != run_command("out --beams 2").stdout
+  })
+}
+
 test "the options reach the pages" with scenarios {
   with_tool(() => {
     expect run_command("out --beams 2 --overlap 15 --paper letter").exit_code == 0
@@ -57,6 +74,46 @@ test "a smaller puzzle leaves no sheet of the one before, and other files stay" 
     expect run_command("kept --beams 2").exit_code == 0
     expect read_file("kept/strips-2.svg") is none and read_file("kept/strips-3.svg") is none
     expect saved("kept/notes.txt") == "mine"
+  })
+}
+
+test "a file that's only named like a page stays" with scenarios {
+  others = ["kept/strips-0.svg", "kept/strips-4.svg", "kept/my-key.svg", "kept/old/key.svg"]
+  scenarios.run(main, autostart: false, files: others.map(path => (path, "mine")), () => {
+    expect run_command("kept --beams 12").exit_code == 0
+    expect others.all(path => read_file(path) == "mine")
+  })
+}
+
+// Returns each of the five pages that a puzzle may have, or none for one that isn't there.
+fn pages_in(folder: Str) -> List<Text?> {
+  ["worksheet", "strips-1", "strips-2", "strips-3", "key"].map(
+    name => read_file("{folder}/{name}.svg")
+  )
+}
+
+fn is_part_of(found: [Text?], whole: [Text?]) -> Bool {
+  List.filled_by(5, i => found[i] is none or found[i] == whole[i]).all(is_same => is_same)
+}
+
+test "a run that's cut short leaves whole pages, all from one puzzle" with scenarios {
+  with_tool(() => {
+    options = "--seed 2 --beams 2 --overlap 20 --year 2026"
+    expect run_command("fresh {options}").exit_code == 0
+    expect run_command("kept --seed 1 --beams 10 --overlap 20 --year 2026").exit_code == 0
+    earlier = pages_in("kept")
+    later = pages_in("fresh")
+
+    var exit_code = -1
+    simulate(() => { exit_code = run_command("kept {options}").exit_code })
+
+    left = pages_in("kept")
+    expect is_part_of(left, earlier) or is_part_of(left, later)
+    if exit_code == 0 { expect left == later }
+    expect saved("kept/notes.txt") == "mine"
+
+    expect run_command("kept {options}").exit_code == 0
+    expect pages_in("kept") == later
   })
 }
 
