@@ -1,6 +1,6 @@
 // The chain of trees that a puzzle is made of, and the test of every alignment that makes it fair.
 // A Chain can only be made here, so nothing unfair can be drawn.
-import ./strips { Shift, Strip, all_rings_match, compare, overlap, shared_rings, wide_meets_narrow }
+import ./strips { Shift, Strip, all_rings_match, compare, is_plainly_wrong, overlap, shared_rings }
 
 // There was no year 0, so counting back past the year 1 would go wrong.
 pub type Year = Int where 1 <= it <= 9999
@@ -25,7 +25,7 @@ spec fn is_honest(upper: Tree, lower: Tree, shift: Int, min_overlap: Int) -> Boo
     all_rings_match(upper.strip, lower.strip, shift)
   } else {
     overlap(upper.strip, lower.strip, shift) < min_overlap
-      or wide_meets_narrow(upper.strip, lower.strip, shift)
+      or is_plainly_wrong(upper.strip, lower.strip, shift)
   }
 }
 
@@ -44,7 +44,11 @@ spec fn are_all_honest(trees: [Tree], min_overlap: Int) -> Bool {
 pub type Chain { pub readonly trees: List<Tree>, pub readonly min_overlap: Int }
   claim @trees.size > 0 and @min_overlap > 0
   claim are_all_honest(@trees, @min_overlap)
-  claim every i in 1..@trees.size { is_joined(@trees[i - 1], @trees[i], @min_overlap) }
+  claim are_all_joined(@trees, @min_overlap)
+
+spec fn are_all_joined(trees: [Tree], min_overlap: Int) -> Bool {
+  every i in 1..trees.size { is_joined(trees[i - 1], trees[i], min_overlap) }
+}
 
 spec fn is_joined(younger: Tree, older: Tree, min_overlap: Int) -> Bool {
   overlap(younger.strip, older.strip, older.first_year - younger.first_year) >= min_overlap
@@ -55,7 +59,7 @@ spec fn is_joined(younger: Tree, older: Tree, min_overlap: Int) -> Bool {
 pub data Misleading { upper_year: Int, lower_year: Int, rings: Int }
 
 fn misleads(upper: Tree, lower: Tree, shift: Shift, min_overlap: Int) -> Bool {
-  claim result or is_honest(upper, lower, shift, min_overlap)
+  claim result == not is_honest(upper, lower, shift, min_overlap)
 
   if shift == true_shift(upper, lower) {
     compare(upper.strip, lower.strip, shift) != :matching
@@ -68,7 +72,7 @@ fn misleads(upper: Tree, lower: Tree, shift: Shift, min_overlap: Int) -> Bool {
 // Slides `lower` along the whole of `upper`, a ring at a time.
 fn misleading_in_pair(upper: Tree, lower: Tree, min_overlap: Int) -> List<Misleading> {
   require min_overlap > 0
-  claim if result.is_empty() { is_honest_pair(upper, lower, min_overlap) }
+  claim result.is_empty() == is_honest_pair(upper, lower, min_overlap)
 
   var found = List<Misleading>()
   for shift in 1 - lower.strip.size()..upper.strip.size() {
@@ -87,7 +91,7 @@ fn misleading_in_pair(upper: Tree, lower: Tree, min_overlap: Int) -> List<Mislea
 // Tests every alignment of every two trees.
 pub fn misleading_alignments(trees: [Tree], min_overlap: Int) -> List<Misleading> {
   require min_overlap > 0
-  claim if result.is_empty() { are_all_honest(trees, min_overlap) }
+  claim result.is_empty() == are_all_honest(trees, min_overlap)
 
   var found = List<Misleading>()
   for j in 0..trees.size {
@@ -109,9 +113,13 @@ pub fn shared_years(one: Tree, other: Tree) -> Int {
   shared_rings(one.strip, other.strip, true_shift(one, other))
 }
 
-// Returns none unless the trees make a fair puzzle.
+// Returns a chain if the trees make a fair puzzle, and none if they don't.
 pub fn Chain.checked(take trees: List<Tree>, min_overlap: Int) -> Chain? {
   require trees.size > 0 and min_overlap > 0
+  claim if are_all_honest(old trees, min_overlap) and are_all_joined(old trees, min_overlap) {
+    result is not none
+  }
+
   claim if result is some(chain) {
     chain.trees == old trees and chain.min_overlap == min_overlap
   }

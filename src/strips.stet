@@ -75,6 +75,32 @@ pub spec fn wide_meets_narrow(upper: Strip, lower: Strip, shift: Int) -> Bool {
   }
 }
 
+// How many of the shared rings are of different kinds.
+pub spec fn mismatches(upper: Strip, lower: Strip, shift: Int) -> Int {
+  mismatches_before(upper, lower, shift, end_of_shared(upper, lower, shift))
+}
+
+spec fn mismatches_before(upper: Strip, lower: Strip, shift: Int, end: Int) -> Int {
+  claim result >= 0
+  decreases end - first_shared(shift)
+
+  if end <= first_shared(shift) { return 0 }
+  differs = upper.kinds.get(end - 1) != lower.kinds.get(end - 1 - shift)
+  mismatches_before(upper, lower, shift, end - 1) + if differs { 1 } else { 0 }
+}
+
+proof fn mismatches_only_grow(upper: Strip, lower: Strip, shift: Int, at: Int, end: Int) {
+  require at <= end
+  claim mismatches_before(upper, lower, shift, at) <= mismatches_before(upper, lower, shift, end)
+  decreases end - at
+
+  if at < end { mismatches_only_grow(upper, lower, shift, at, end - 1) }
+}
+
+pub spec fn is_plainly_wrong(upper: Strip, lower: Strip, shift: Int) -> Bool {
+  wide_meets_narrow(upper, lower, shift) and mismatches(upper, lower, shift) >= 3
+}
+
 pub type Verdict =
   | matching       // Every shared ring is of the same kind.
   | near_miss      // Some differ, but a child could take it for a match.
@@ -96,15 +122,27 @@ table are_opposite(one: Kind, other: Kind) -> Bool {
 // Compares the shared rings, when `lower` starts under ring `shift` of `upper`.
 pub fn compare(upper: Strip, lower: Strip, shift: Shift) -> Verdict {
   claim (result == :matching) == all_rings_match(upper, lower, shift)
-  claim if result == :clearly_wrong { wide_meets_narrow(upper, lower, shift) }
+  claim (result == :clearly_wrong) == is_plainly_wrong(upper, lower, shift)
 
   var differences = 0, has_opposite = false
   for i in max(shift, 0)..min(upper.size(), shift + lower.size()) {
+    invariant differences == mismatches_before(upper, lower, shift, i)
+    invariant (differences == 0)
+      == every done in first_shared(shift)..i { upper.kinds[done] == lower.kinds[done - shift] }
+    invariant has_opposite == any done in first_shared(shift)..i {
+      are_opposite(upper.kinds[done], lower.kinds[done - shift])
+    }
+
+    invariant not (has_opposite and differences >= 3)
+
     above = upper.kinds[i]
     below = lower.kinds[i - shift]
     if above != below { differences += 1 }
     if are_opposite(above, below) { has_opposite = true }
-    if has_opposite and differences >= min_differences { return :clearly_wrong }
+    if has_opposite and differences >= min_differences {
+      proof mismatches_only_grow(upper, lower, shift, i + 1, end_of_shared(upper, lower, shift))
+      return :clearly_wrong
+    }
   }
 
   if differences == 0 { :matching } else { :near_miss }
