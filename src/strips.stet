@@ -16,6 +16,16 @@ pub type Kind = narrow | middling | wide
 pub type Strip { pub readonly widths: List<Width>, pub readonly kinds: List<Kind> }
   claim @kinds.size == @widths.size and @widths.size > 0
 
+  // A ring is wide if it's at least four fifths of every ring on the strip, and narrow if it's at
+  // most two fifths of one.
+  claim every i, width in @widths {
+    (@kinds[i] == :wide) == every other in @widths { width * 5 >= other * 4 }
+  }
+
+  claim every i, width in @widths {
+    (@kinds[i] == :narrow) == any other in @widths { width * 5 <= other * 2 }
+  }
+
 // Trees grow at different rates, so a ring is only wide or narrow beside its own tree's widest.
 fn kind_of(width: Width, widest: Width) -> Kind {
   if width * 5 >= widest * 4 {
@@ -30,16 +40,6 @@ fn kind_of(width: Width, widest: Width) -> Kind {
 pub fn Strip.new(take widths: List<Width>) -> Strip {
   require widths.size > 0
   claim result.widths == old widths
-
-  // A ring is wide if it's at least four fifths of every ring on the strip, and narrow if it's at
-  // most two fifths of one.
-  claim every i, width in result.widths {
-    (result.kinds[i] == :wide) == every other in result.widths { width * 5 >= other * 4 }
-  }
-
-  claim every i, width in result.widths {
-    (result.kinds[i] == :narrow) == any other in result.widths { width * 5 <= other * 2 }
-  }
 
   widest = widths.max() else panic("a strip has rings")
   kinds = widths.map(width => kind_of(width, widest))
