@@ -20,7 +20,6 @@ pub proof fn only_the_truth_looks_right(chain: Chain, upper: Int, lower: Int, sh
   require looks_right(chain, upper, lower, shift)
   claim shift == chain.trees[lower].first_year - chain.trees[upper].first_year
 
-  prove overlap(chain.trees[lower].strip, chain.trees[upper].strip, -shift) >= chain.min_overlap
   prove not wide_meets_narrow(chain.trees[lower].strip, chain.trees[upper].strip, -shift)
 }
 

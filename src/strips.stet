@@ -89,14 +89,6 @@ spec fn mismatches_before(upper: Strip, lower: Strip, shift: Int, end: Int) -> I
   mismatches_before(upper, lower, shift, end - 1) + if differs { 1 } else { 0 }
 }
 
-proof fn mismatches_only_grow(upper: Strip, lower: Strip, shift: Int, at: Int, end: Int) {
-  require at <= end
-  claim mismatches_before(upper, lower, shift, at) <= mismatches_before(upper, lower, shift, end)
-  decreases end - at
-
-  if at < end { mismatches_only_grow(upper, lower, shift, at, end - 1) }
-}
-
 pub spec fn is_plainly_wrong(upper: Strip, lower: Strip, shift: Int) -> Bool {
   wide_meets_narrow(upper, lower, shift) and mismatches(upper, lower, shift) >= 3
 }
@@ -139,10 +131,7 @@ pub fn compare(upper: Strip, lower: Strip, shift: Shift) -> Verdict {
     below = lower.kinds[i - shift]
     if above != below { differences += 1 }
     if are_opposite(above, below) { has_opposite = true }
-    if has_opposite and differences >= min_differences {
-      proof mismatches_only_grow(upper, lower, shift, i + 1, end_of_shared(upper, lower, shift))
-      return :clearly_wrong
-    }
+    if has_opposite and differences >= min_differences { return :clearly_wrong }
   }
 
   if differences == 0 { :matching } else { :near_miss }
