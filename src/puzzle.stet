@@ -43,6 +43,10 @@ pub fn Puzzle.invent(seed: Seed, plan: Plan) -> Puzzle? {
     is_out_of_order(puzzle.beams.map(beam => beam.link))
   }
 
+  claim if result is some(puzzle) {
+    every i, beam in puzzle.beams { Int(beam.letter) == Int('A') + i }
+  }
+
   var rng = random.new(seed)
   town = pick(edit rng, town_starts) + pick(edit rng, town_ends)
   chain = try grow_chain(edit rng, plan)
