@@ -26,7 +26,10 @@
 ## Other rules
 - A strip has 44 to 54 rings, each in a 4.5 mm slot. They're numbered back from the bark, from 0.
 - Every beam still has its bark, so its last ring is its felling year. Its building dates from that year.
-- Neighbours in the chain overlap by the minimum, or by up to 7 rings more.
+- Neighbours in the chain overlap by the minimum, or by up to 7 rings more. It's picked at random for
+  each join, so that counting can't find them.
+- The sheets have the living tree first, and then the beams in the order of their letters. Every strip
+  is whole on one sheet, at least 10 mm from the paper's edge.
 - No more than three years in a row have the same weather.
 - No two trees in a puzzle grow at the same rate, and the fastest is nearly twice the slowest.
 - With three beams or more, their letters never run along the chain in either direction.
@@ -34,3 +37,4 @@
 - `--year` only moves the dates, and `--paper` only changes the margins. The rings stay the same.
 - Saving first removes worksheet.svg, key.svg and strips-1.svg to strips-3.svg from the folder, so that
   no page of an earlier puzzle is left. It touches no other file. Two runs into one folder take turns.
+  A run that's cut short may leave pages missing, but never a mixture of two puzzles.

@@ -29,19 +29,44 @@ It exits with 2 for a wrong option, and with 1 if it can't make or save the puzz
 
 **Checked on every run.** The program invents the weather, tests every alignment of every two strips,
 and replaces the years that mislead. It draws nothing until the result passes a final check, and it's
-proved that any puzzle which passes has these properties (src/chain.stet):
-- Every wrong alignment that's as long as the minimum overlap sets a wide ring against a narrow one.
+proved that a chain passes if, and only if, it has these properties (src/chain.stet):
+- Every wrong alignment that's as long as the minimum overlap differs in at least three rings, and
+  sets a wide ring against a narrow one.
 - Rings of the same year are of the same kind on every strip: wide, middling or narrow.
-- Each beam overlaps the next younger tree by at least the minimum, back to the living oak.
+- Each beam was felled before the next younger tree's last year, and overlaps that tree by at least
+  the minimum, back to the living oak.
 
-**Proved** from those:
+**Proved,** for every puzzle that's made:
+- A ring's kind follows from its width and its own strip's widest ring, as NOTES.md says.
 - A child who starts from the living oak, and only makes joins that are long enough and have no wide
   ring against a narrow one, puts every beam at its true years, in whatever order (src/solving.stet).
 - The number of the ring above a beam's bark, taken from the year of the next younger tree's ring 0,
   is the beam's felling year.
+- The puzzle has the plan's number of beams, minimum overlap and year. Each strip has 44 to 54 rings,
+  and neighbours overlap by at most 7 more than the minimum (src/forest.stet).
+- No two trees are given the same rate, and the step that grows a tree's rings uses its own rate.
+- Each buried tree is exactly one beam. With three or more, their letters don't run along the chain
+  in either direction (src/puzzle.stet).
+- The strips are handed to the drawing in the order of their letters, each with its own tree's rings.
+  The sizes set for five of the longest strips add up to no more than a sheet (src/sheets.stet).
+
+The proofs stop at the rings and their years. None is about the SVG, the options or the saved files,
+and none says that a run finishes or can't panic.
 
 **Only tested:**
-- That the search finds a puzzle, and that wrong alignments also differ in at least three rings.
-- Everything about the pages: equal slots, the bars' heights, the years on the key, and that the
-  children's pages don't give the answer away. For each number of beams and each overlap,
-  test/solve.py solves a puzzle from its SVG files alone, and compares its answers with the key.
+- That the search finds a puzzle, and that the default one spans two centuries.
+- That overlaps vary, that the finished strips show their different rates, that wet years give wide
+  rings, and that no weather lasts over three years.
+- Everything on the pages. The tests read each SVG back as marks on paper (src/printed.tests):
+  - Each bar is as tall as its ring calls for, in its own slot and over its own number. Every strip
+    is whole on its sheet, and no bar or word is painted over.
+  - The children's pages have no beam's years, and no clue to the chain in their order, words or
+    colours. Sorting three beams by building, length or tallest bar is no better than a guess.
+  - The worksheet's example comes out right by its own instructions.
+  - The key's legend, shading and year lines agree with its bars.
+- For each number of beams and each overlap, test/solve.py solves a puzzle from its SVG files alone,
+  and compares its answers with the key.
+- That saving leaves whole pages from one puzzle, despite a crash, a failing disk or a second run.
+
+The tests only estimate how wide words are, since that depends on the font. Nothing has been tried on
+real paper, or with children.
