@@ -1,6 +1,6 @@
 // These tests run the real main on a simulated machine.
 import server/scenarios { CommandResult, check_concurrent, read_file, run_command }
-import ./printed { marks_of }
+import ./printed { Mark, marks_of }
 import ./samples { invented }
 
 fn with_tool(scene: fn()) {
@@ -63,6 +63,23 @@ test "the options on the key make the same puzzle again" with scenarios {
     expect run_command("again {rest.cut('<').0}").exit_code == 0
     for name in ["worksheet.svg", "strips-1.svg", "key.svg"] {
       expect saved("again/{name}") == saved("first/{name}")
+    }
+  })
+}
+
+// Returns the name and number that a page or a strip gives its puzzle.
+fn label_on(marks: [Mark]) -> Text {
+  found = marks.first_where(mark => mark.words.contains("puzzle no.")) else panic("it has no label")
+  found.words.cut_text(" · ").0
+}
+
+test "an easy and a hard puzzle from one seed have different labels" with scenarios {
+  harder = each("--beams 9", "--overlap 8")
+  with_tool(() => {
+    expect run_command("easy --seed 7").exit_code == 0
+    expect run_command("hard --seed 7 {harder}").exit_code == 0
+    for name in ["worksheet.svg", "strips-1.svg", "key.svg"] {
+      expect label_on(marks_of(saved("easy/{name}"))) != label_on(marks_of(saved("hard/{name}")))
     }
   })
 }
