@@ -1,6 +1,6 @@
 // These tests run the real main on a simulated machine.
 import server/scenarios { CommandResult, check_concurrent, read_file, run_command }
-import ./printed { Mark, marks_of }
+import ./printed { Mark, groups, marks_of }
 import ./samples { invented }
 
 fn with_tool(scene: fn()) {
@@ -82,6 +82,15 @@ test "an easy and a hard puzzle from one seed have different labels" with scenar
       expect label_on(marks_of(saved("easy/{name}"))) != label_on(marks_of(saved("hard/{name}")))
     }
   })
+}
+
+test "every page and every strip has its puzzle's label" (seed: Seed, plan: Plan) {
+  puzzle = invented(seed, plan)
+  for page in pages_of(puzzle, plan, :a4) {
+    marks = marks_of(page.svg)
+    uncut = marks.filter(mark => not mark.groups.has("strip"))
+    for piece in [uncut] + groups(marks, "strip") { expect label_on(piece) == puzzle.label() }
+  }
 }
 
 test "a smaller puzzle leaves no sheet of the one before, and other files stay" with scenarios {

@@ -53,3 +53,25 @@ test "a seed repeats its puzzle, and another seed doesn't" {
   expect invented(7, plan).chain.living_tree().strip.widths == rings
   expect invented(8, plan).chain.living_tree().strip.widths != rings
 }
+
+fn rings_of(puzzle: Puzzle) -> List<List<Int>> {
+  puzzle.chain.trees.map(tree => tree.strip.widths.map(width => Int(width)))
+}
+
+test "puzzles with the same label have the same strips, whatever options made them" (
+  seed: Seed,
+  plan: Plan,
+  other: Plan,
+) {
+  puzzle = invented(seed, plan)
+  for twin in [
+    invented(seed / 2, plan),
+    invented(seed, other),
+    invented(seed, Plan { ..plan, beams: other.beams }),
+    invented(seed, Plan { ..plan, min_overlap: other.min_overlap }),
+    invented(seed, Plan { ..plan, sample_year: other.sample_year }),
+  ] {
+    expect (twin.label() == puzzle.label())
+      == (rings_of(twin) == rings_of(puzzle) and twin.beams == puzzle.beams)
+  }
+}
