@@ -22,6 +22,8 @@
 5. **The strips line up.** Every ring on every strip has a slot of the same size, and its bar shows
    its width.
 6. **The children's pages don't give the answer away.** Only the living tree has years on it.
+7. **I can tell which puzzle a piece is from.** Every page and strip has its puzzle's number, and
+   puzzles with different rings have different numbers.
 
 ## Other rules
 - A strip has 44 to 54 rings, each in a 4.5 mm slot. They're numbered back from the bark, from 0.

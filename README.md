@@ -17,11 +17,14 @@ The folder gets these pages, in place of any earlier puzzle's. Open them in a br
 
 | Option | Default | Meaning |
 |-|-|-|
-| `--seed N` | random | the puzzle's number |
+| `--seed N` | random | which puzzle to make |
 | `--beams N` | 6 | how many beams to date, from 2 to 12. Six make a chain about a metre long |
 | `--overlap N` | 10 | the fewest rings that two strips share in a match, from 8 to 20 |
 | `--year N` | last year | when the living oak's newest ring grew, from 1000 to 9999 |
 | `--paper NAME` | a4 | a4 or letter |
+
+Every page and strip has the puzzle's number, so that two sets can be sorted out. No. 7-9-8 was made
+with `--seed 7 --beams 9 --overlap 8`.
 
 It exits with 2 for a wrong option, and with 1 if it can't make or save the puzzle.
 

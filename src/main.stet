@@ -13,7 +13,7 @@ import ./worksheet
 // Makes a tree-ring dating puzzle, and saves it in FOLDER as SVG pages to print.
 data Options {
   folder: cli.File,          // where to save the pages, in place of any earlier puzzle's
-  seed: Seed?,               // the puzzle's number, to make it again (default: a random one)
+  seed: Seed?,               // which puzzle to make (default: a random one)
   beams: BeamCount = 6,      // how many beams to date
   overlap: MinOverlap = 10,  // the fewest rings that two strips share in a match
   year: SampleYear?,         // the year of the living tree's newest ring (default: last year)

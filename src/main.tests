@@ -12,7 +12,7 @@ fn saved(path: Str) -> Text { read_file(path) else panic("a page is missing") }
 test "saves a puzzle, and says which" with scenarios {
   with_tool(() => {
     expect run_command("out --seed 1 --year 2026") == CommandResult {
-      stdout: "Saved Ravengate, puzzle no. 1: worksheet.svg, strips-1.svg, strips-2.svg, key.svg\n",
+      stdout: "Saved Ravengate, puzzle no. 1-6-10: worksheet.svg, strips-1.svg, strips-2.svg, key.svg\n",
     }
 
     expect saved("out/strips-1.svg").contains("Ring 0 grew in 2026")

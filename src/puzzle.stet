@@ -67,8 +67,11 @@ pub fn Puzzle.beam_at(self, link: Size) -> read Beam {
   @beams.first_where(beam => beam.link == link) else panic("every buried tree is a beam")
 }
 
-// Goes on every page and strip, so that two puzzles' pieces can be sorted out.
-pub fn Puzzle.label(self) -> Text { "{@town}, puzzle no. {@seed}" }
+// Goes on every page and strip, so that two puzzles' pieces can be sorted out. The number has
+// each option that changes the rings.
+pub fn Puzzle.label(self) -> Text {
+  "{@town}, puzzle no. {@seed}-{@beams.size}-{@chain.min_overlap}"
+}
 
 pub fn Beam.title(self) -> Text { "Beam {@letter}: the {@building}" }
 

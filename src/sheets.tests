@@ -85,6 +85,7 @@ test "the strips come in the order of their letters, and say nothing more about 
 ) {
   puzzle = invented(seed, plan)
   strips = printed_strips(puzzle)
+  label = "{puzzle.town}, puzzle no. {seed}-{plan.beams}-{plan.min_overlap}"
   expect strips.size == plan.beams + 1
   for at, strip in strips {
     (title, date_line) = if at == 0 {
@@ -97,7 +98,7 @@ test "the strips come in the order of their letters, and say nothing more about 
     }
 
     expect words_of(strip.filter(mark => not mark.groups.has("numbers")))
-      == [title, "{puzzle.town}, puzzle no. {seed}", date_line, "OLDEST RING", "BARK"]
+      == [title, label, date_line, "OLDEST RING", "BARK"]
   }
 }
 
@@ -108,7 +109,7 @@ test "around the strips, a sheet says nothing about the beams" (seed: u32, plan:
     expect words_of(marks_of(sheet).filter(mark => not mark.groups.has("strip"))) == [
       "The timbers of {puzzle.town}",
       "Cut along the dashed lines. Strips only match if they share at least {plan.min_overlap} rings.",
-      "{puzzle.town}, puzzle no. {seed} · Sheet {at + 1} of {sheets.size} · Print every sheet at the same size.",
+      "{puzzle.town}, puzzle no. {seed}-{plan.beams}-{plan.min_overlap} · Sheet {at + 1} of {sheets.size} · Print every sheet at the same size.",
     ]
   }
 }

@@ -19,7 +19,7 @@ expect_text() {
 }
 
 expect_exit 0 "$PROGRAM" first --seed 5 --beams 12 --overlap 8 --year 2026
-expect_text out 'puzzle no. 5'
+expect_text out 'puzzle no. 5-12-8'
 expect_exit 0 "$PROGRAM" again/deeper --seed 5 --beams 12 --overlap 8 --year 2026
 diff -r first again/deeper
 
