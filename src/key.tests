@@ -129,3 +129,13 @@ test "each tree's bars are to the key's one scale, and beside its own words" (
     expect row.all(mark => mark.bottom < only_group(row, "rings")[0].bottom + 0.001)
   }
 }
+
+test "a year at the very end of the timeline is written inside the page's margin" {
+  (seed, plan) = each(
+    (116_812, Plan { beams: 12, min_overlap: 10, sample_year: 2026 }),  // It starts in 1550.
+    (28_528, Plan { beams: 6, min_overlap: 11, sample_year: 9260 }),
+  )
+  for mark in only_group(marks_of(draw(invented(seed, plan), :letter, "")), "axis") {
+    expect 100.0 <= mark.inked().left and mark.inked().right <= 2794.0 - 100.0
+  }
+}
