@@ -129,7 +129,7 @@ fn answer_table(puzzle: Puzzle) -> Html {
 fn questions(puzzle: Puzzle) -> Html {
   Html.join([
     text(0, 0, :heading, "The story of {puzzle.town}"),
-    text(0, 60, :body, "Each building went up in the year that its tree was felled."),
+    text(0, 60, :body, "Each building went up in the year its tree was felled."),
     text(0, 140, :body, "The town began in _______ with the _______________."),
     text(0, 220, :body, "Its last building was the _______________,"),
     text(0, 300, :body, "_______ years later."),
