@@ -176,7 +176,7 @@ test "two runs into one folder don't mix their puzzles" with scenarios {
   )
 }
 
-test "every page prints at its true size, with nothing within 7 mm of an edge" (
+test "every page prints at its true size, with nothing within 10 mm of an edge" (
   seed: Seed,
   plan: Plan,
   paper: Paper,
@@ -189,8 +189,8 @@ test "every page prints at its true size, with nothing within 7 mm of an edge" (
   for page in pages_of(invented(seed, plan), plan, paper) {
     expect page.svg.contains(size)
     for mark in marks_of(page.svg)[1..].map(mark => mark.inked()) {  // The first is the paper.
-      expect 70.0 <= mark.left and mark.right <= width - 70.0
-      expect 70.0 <= mark.top and mark.bottom <= height - 70.0
+      expect 100.0 <= mark.left and mark.right <= width - 100.0
+      expect 100.0 <= mark.top and mark.bottom <= height - 100.0
       expect mark.colour != "white" or mark.words == "BARK"
     }
   }
