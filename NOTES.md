@@ -31,7 +31,8 @@
 - Neighbours in the chain overlap by the minimum, or by up to 7 rings more. It's picked at random for
   each join, so that counting can't find them.
 - The sheets have the living tree first, and then the beams in the order of their letters. Every strip
-  is whole on one sheet, at least 10 mm from the paper's edge.
+  is whole on one sheet.
+- Nothing on any page is within 10 mm of the paper's edge.
 - No more than three years in a row have the same weather.
 - No two trees in a puzzle grow at the same rate, and the fastest is nearly twice the slowest.
 - With three beams or more, their letters never run along the chain in either direction.

@@ -13,6 +13,10 @@ const max_row_height = 260
 // A short chain is drawn no wider than this for each year, which leaves room beside it for labels.
 const max_year_width = 20
 
+// A year's label is centred on its line, so half of one can stick out at each end of the timeline.
+const year_label_width = 70
+const max_timeline_width = content_width - year_label_width
+
 table colour_of(kind: Kind) -> Text {
   :wide     => "#1f5f8b"
   :middling => "#9a9186"
@@ -26,7 +30,7 @@ fn Timeline.new(puzzle: Puzzle) -> Timeline {
   first_year =
     puzzle.chain.trees.map(tree => Int(tree.first_year)).min() else panic("a chain has trees")
   years = puzzle.chain.living_tree().last_year() - first_year + 1
-  Timeline { first_year, years, width: min(content_width, years * max_year_width) }
+  Timeline { first_year, years, width: min(max_timeline_width, years * max_year_width) }
 }
 
 // The left edge of a year's slot.
