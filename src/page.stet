@@ -7,12 +7,17 @@ pub table Paper | width: Int | height: Int {
   letter        | 2794       | 2159
 }
 
-// The area that's drawn on. It leaves a margin of at least 10 mm on either paper.
+// The area that's drawn on.
 pub const content_width = 2590
 pub const content_height = 1900
 
 // The footer is below this.
 pub const body_bottom = content_height - 40
+
+// On any paper, there's room for that area and a margin of 10 mm all round.
+claim every paper: Paper {
+  content_width + 2 * 100 <= paper.width and body_bottom < content_height <= paper.height - 2 * 100
+}
 
 pub const ink = "#33261c"
 pub const faint_ink = "#6f6257"
