@@ -49,7 +49,11 @@ pub fn Strip.new(take widths: List<Width>) -> Strip {
 pub fn Strip.size(self) -> Size { @kinds.size }
 
 // Rings are numbered back from the bark, so a ring's number is its age in the tree's last year.
-pub fn Strip.ring_number(self, ring: Int) -> Int { @size() - 1 - ring }
+pub fn Strip.ring_number(self, ring: Int) -> Int {
+  claim ring + result == @widths.size - 1
+
+  @size() - 1 - ring
+}
 
 // The rings of `upper` that have one of `lower` beneath them are `first_shared..end_of_shared`.
 pub spec fn first_shared(shift: Int) -> Int { max(shift, 0) }
