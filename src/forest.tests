@@ -83,8 +83,8 @@ test "no finished strip has more than three rings of a kind in a row" (seed: u32
   }
 }
 
-test "no ring is a close call between two kinds" (seed: u32) {
-  for tree in chain_for(seed, usual).trees {
+test "no ring is a close call between two kinds" (seed: u32, plan: Plan) {
+  for tree in chain_for(seed, plan).trees {
     widest = tree.strip.widths.max() else panic("a strip has rings")
     for width in tree.strip.widths { expect width * 100 / widest is 0..=36 | 50..=72 | 88..=100 }
   }

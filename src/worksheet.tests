@@ -1,3 +1,4 @@
+import ./chain { Chain, Tree }
 import ./forest { MinOverlap, Plan }
 import ./printed { groups, marks_of, text_starting, words_of }
 import ./puzzle { Beam }
@@ -10,6 +11,16 @@ test "the example obeys the instructions, whatever the overlap" {
   expect compare(dated, beam, -example_lead) == :matching
   expect shared_rings(dated, beam, -example_lead) == min_overlap
   expect dated.ring_number(beam.size() - 1 - example_lead) == example_tail
+}
+
+test "the example's beam fits in only one place, like a real one" {
+  min_overlap: MinOverlap = each(8..=20)
+  (dated, beam) = example_strips(min_overlap)
+  trees: List<Tree> = [
+    Tree { first_year: 1000 + example_lead, strip: dated },
+    Tree { first_year: 1000, strip: beam },
+  ]
+  expect Chain.checked(trees, min_overlap) is not none
 }
 
 fn worksheet_for(min_overlap: MinOverlap) -> Text {
