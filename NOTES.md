@@ -9,7 +9,14 @@
 - **How many beams are "several", and what is the minimum overlap?** 6 and 10 unless the user says
   otherwise. More than 12 beams wouldn't be legible on the key's one page, and with an overlap below 8
   that many can't reliably be told apart. The defaults always span two centuries or more, but fewer
-  beams or longer overlaps may span less.
+  beams or longer overlaps may span less, down to 78 years. Should such plans be refused, since the
+  spec says "centuries"?
+- **How long ago was the town lost?** The oak's strip is no longer than a beam's, so by default the last
+  building is only 27 to 44 years older than the oak's newest ring, though the story says that nobody
+  remembers it. `--year 1700` moves all the dates back. An older oak would need a strip in several pieces.
+- **May a run replace an earlier puzzle without asking?** It does, and a run that then fails, as on a
+  full disk, leaves neither puzzle whole. A printed strip's number is enough to make its rings again.
+  The alternative is to refuse a folder that already has pages.
 
 ## Rules that must always hold
 1. **A beam fits in only one place.** Wherever else I lay it against another strip, with at least the

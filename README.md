@@ -51,7 +51,8 @@ proved that a chain passes if, and only if, it has these properties (src/chain.s
 - Each buried tree is exactly one beam. With three or more, their letters don't run along the chain
   in either direction (src/puzzle.stet).
 - The strips are handed to the drawing in the order of their letters, each with its own tree's rings.
-  The sizes set for five of the longest strips add up to no more than a sheet (src/sheets.stet).
+  The sizes set for five of the longest strips add up to no more than a sheet of either paper, less
+  its 10 mm margins (src/sheets.stet, src/page.stet).
 
 The proofs stop at the rings and their years. None is about the SVG, the options or the saved files,
 and none says that a run finishes or can't panic.
@@ -59,13 +60,15 @@ and none says that a run finishes or can't panic.
 **Only tested:**
 - That the search finds a puzzle, and that the default one spans two centuries.
 - That overlaps vary, that the finished strips show their different rates, that wet years give wide
-  rings, and that no weather lasts over three years.
+  rings, that no ring is a close call between two kinds, and that no weather lasts over three years.
 - Everything on the pages. The tests read each SVG back as marks on paper (src/printed.tests):
   - Each bar is as tall as its ring calls for, in its own slot and over its own number. Every strip
     is whole on its sheet, and no bar or word is painted over.
   - The children's pages have no beam's years, and no clue to the chain in their order, words or
     colours. Sorting three beams by building, length or tallest bar is no better than a guess.
-  - The worksheet's example comes out right by its own instructions.
+  - Nothing is in the margins. Every page and strip has its puzzle's number, and puzzles with
+    different rings have different numbers.
+  - The worksheet's example fits in only one place, and comes out right by its own instructions.
   - The key's legend, shading and year lines agree with its bars.
 - For each number of beams and each overlap, test/solve.py solves a puzzle from its SVG files alone,
   and compares its answers with the key.
