@@ -1,5 +1,6 @@
 // The chain of trees that a puzzle is made of, and the test of every alignment that makes it fair.
 // A Chain can only be made here, so nothing unfair can be drawn.
+import ./pieces { make_up, pieces_of }
 import ./strips { Shift, Strip, all_rings_match, compare, is_plainly_wrong, overlap, shared_rings }
 
 // There was no year 0, so counting back past the year 1 would go wrong.
@@ -40,11 +41,21 @@ spec fn are_all_honest(trees: [Tree], min_overlap: Int) -> Bool {
 }
 
 // The first tree is the living one. Each of the others is a beam, which was felled before the tree
-// ahead of it, and shares at least `min_overlap` years with it.
-pub type Chain { pub readonly trees: List<Tree>, pub readonly min_overlap: Int }
+// ahead of it, and shares at least `min_overlap` years with it. If the living tree is ancient, it's
+// printed as `pieces`, which a child may use loose or taped together.
+pub type Chain {
+  pub readonly trees: List<Tree>,
+  pub readonly pieces: List<Tree>,
+  pub readonly min_overlap: Int,
+}
   claim @trees.size > 0 and @min_overlap > 0
-  claim are_all_honest(@trees, @min_overlap)
+  claim are_all_honest(@trees + @pieces, @min_overlap)
   claim are_all_joined(@trees, @min_overlap)
+  claim if @trees[0].strip.widths.size < 100 {
+    @pieces.is_empty()
+  } else {
+    make_up(@pieces, @trees[0])
+  }
 
 spec fn are_all_joined(trees: [Tree], min_overlap: Int) -> Bool {
   every i in 1..trees.size { is_joined(trees[i - 1], trees[i], min_overlap) }
@@ -108,6 +119,14 @@ pub fn misleading_alignments(trees: [Tree], min_overlap: Int) -> List<Misleading
   found
 }
 
+// Every strip that a child may hold: each tree, and each loose piece of an ancient oak. A piece is
+// compared with the whole oak too, which shows up a ring that's of another kind on it.
+pub fn with_loose_pieces(trees: [Tree]) -> List<Tree> {
+  require trees.size > 0
+
+  trees + pieces_of(trees[0])
+}
+
 // The number of years in which both trees grew.
 pub fn shared_years(one: Tree, other: Tree) -> Int {
   shared_rings(one.strip, other.strip, true_shift(one, other))
@@ -116,12 +135,15 @@ pub fn shared_years(one: Tree, other: Tree) -> Int {
 // Returns a chain if the trees make a fair puzzle, and none if they don't.
 pub fn Chain.checked(take trees: List<Tree>, min_overlap: Int) -> Chain? {
   require trees.size > 0 and min_overlap > 0
-  claim if are_all_honest(old trees, min_overlap) and are_all_joined(old trees, min_overlap) {
+  claim if are_all_honest(with_loose_pieces(old trees), min_overlap)
+      and are_all_joined(old trees, min_overlap) {
     result is not none
   }
 
   claim if result is some(chain) {
-    chain.trees == old trees and chain.min_overlap == min_overlap
+    chain.trees == old trees
+      and chain.pieces == pieces_of((old trees)[0])
+      and chain.min_overlap == min_overlap
   }
 
   for i in 1..trees.size {
@@ -129,11 +151,14 @@ pub fn Chain.checked(take trees: List<Tree>, min_overlap: Int) -> Chain? {
     if trees[i].last_year() >= trees[i - 1].last_year() { return none }
   }
 
-  if not misleading_alignments(trees, min_overlap).is_empty() { return none }
-  Chain { trees, min_overlap }
+  if not misleading_alignments(with_loose_pieces(trees), min_overlap).is_empty() { return none }
+  pieces = pieces_of(trees[0])
+  Chain { trees, pieces, min_overlap }
 }
 
 pub fn Chain.living_tree(self) -> read Tree { @trees[0] }
+
+pub fn Chain.has_ancient_oak(self) -> Bool { not @pieces.is_empty() }
 
 // The number of the ring that lies above a beam's ring 0, on the strip ahead of it in the chain.
 pub fn Chain.ring_above_bark(self, link: Size) -> Int {
