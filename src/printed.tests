@@ -14,6 +14,7 @@ pub data Mark {
   colour: Text,
   words: Text,
   font_size: F64,
+  set_length: F64?,  // How long a text is made to be, whatever its font.
   anchor: Text,
   is_turned: Bool,
   groups: Map<Text, Int>,  // For each class of group that it's in, which group that is.
@@ -35,7 +36,7 @@ pub fn Mark.overlaps(self, other: Mark) -> Bool {
 // is high. Other marks, and the turned words at a strip's ends, stay as they are.
 pub fn Mark.inked(self) -> Mark {
   if @shape != :text or @is_turned { return self }
-  length = 0.5 * @font_size * F64(@words.char_count())
+  length = @set_length else (0.5 * @font_size * F64(@words.char_count()))
   left = match @anchor {
     "start" => @left
     "middle" => @left - length / 2.0
@@ -93,7 +94,7 @@ pub fn text_starting(marks: [Mark], start: Str) -> Mark {
 const known_attributes: List<Text> = [
   "xmlns", "viewBox", "class", "transform", "x", "y", "x1", "y1", "x2", "y2", "width", "height",
   "fill", "stroke", "stroke-width", "stroke-dasharray", "font-family", "font-size", "font-weight",
-  "letter-spacing", "text-anchor",
+  "letter-spacing", "text-anchor", "textLength", "lengthAdjust",
 ]
 
 data Tag { name: Text, attributes: Map<Text, Text> }
@@ -169,6 +170,7 @@ fn mark_of(tag: Tag, words: Str, frame: Frame) -> Mark {
     colour: tag.get(if shape == :line { "stroke" } else { "fill" }),
     words: words.trim().replace("&#39;", "'"),
     font_size: frame.down * tag.length("font-size"),
+    set_length: tag.attributes.get("textLength").map(length => frame.across * number(length)),
     anchor: tag.get("text-anchor"),
     is_turned: tag.get("transform").contains("rotate"),
     groups: frame.groups,

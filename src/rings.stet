@@ -7,6 +7,7 @@ import ./strips { Kind, Strip, Width }
 pub const slot = 45
 
 const bar_inset = 6
+const number_baseline = 33
 
 // A bar is ten times as tall as its ring is wide, since a Width is in hundredths of a millimetre.
 pub const tallest_bar = 200
@@ -28,14 +29,24 @@ fn bar(ring: Size, width: Width, colour: Str) -> Html {
   "<rect x='{ring * slot + bar_inset}' y='{-width}' width='{slot - 2 * bar_inset}' height='{width}' fill='{colour}'/>\n"
 }
 
-// Writes each ring's number under its bar.
-pub fn ring_numbers(strip: Strip) -> Html {
+// Writes each ring's number under its bar. On a piece of a longer strip, they run on from `newest`.
+pub fn ring_numbers(strip: Strip, newest: Int = 0) -> Html {
   var numbers = List<Html>()
   for ring in 0..strip.size() {
-    number = strip.ring_number(ring)
+    number = newest + strip.ring_number(ring)
     style: Style = if number % 5 == 0 { :small_label } else { :small }
-    numbers.push(text(ring * slot + slot / 2, 33, style, "{number}", :middle))
+    numbers.push(number_in_slot(ring * slot + slot / 2, style, number))
   }
 
   "<g class='numbers'>\n{numbers}</g>\n"
+}
+
+// Three digits would fill a slot, so they're narrowed to a set width, whatever the font. They're a
+// little smaller too, for a viewer that can't do that.
+fn number_in_slot(x: Int, style: Style, number: Int) -> Html {
+  if number < 100 { return text(x, number_baseline, style, "{number}", :middle) }
+  """
+    <text x="{x}" y="{number_baseline}" font-size="25" font-weight="{style.weight}" fill="{style.colour}" text-anchor="middle" textLength="35" lengthAdjust="spacingAndGlyphs">{number}</text>
+
+    """
 }
