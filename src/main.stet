@@ -48,7 +48,7 @@ fn save(folder: Path, pages: [Page]) {
   io.make_folders(folder)
   _lock = io.lock("{folder}/")  // Two runs at once would mix their pages.
   for name in [worksheet_name, key_name] { io.remove("{folder}/{name}") }
-  for number in 1..=sheets.sheet_count(max_beams) { io.remove("{folder}/{sheet_name(number)}") }
+  for number in 1..=sheets.sheet_count(max_beams + 1) { io.remove("{folder}/{sheet_name(number)}") }
   for page in pages { io.save("{folder}/{page.name}", page.svg) }
 }
 

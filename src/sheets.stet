@@ -1,7 +1,11 @@
 // The sheets of strips that children cut out.
 import markup
+import ./chain { Tree }
 import ./forest { max_rings }
-import ./page { Paper, body_bottom, content_width, document, ink, line, moved, rectangle, text }
+import ./page {
+  Paper, Style, body_bottom, content_width, document, ink, line, moved, rectangle, text,
+}
+import ./pieces { max_piece_rings }
 import ./puzzle { Puzzle }
 import ./rings { bars, leaf_colour, ring_numbers, slot, tallest_bar, wood_colour }
 import ./strips { Strip }
@@ -12,36 +16,63 @@ const strip_gap = 24
 
 // From the top, a strip has its title, its bars and its rings' numbers.
 const title_band = 66
+const top_line_baseline = 54
 const baseline = title_band + tallest_bar + 8
 const strip_height = baseline + 46
 
 // The ends are wider than a slot, so that neither can be taken for a ring.
 const end_width = 70
 
+// A tab is pale, over three slots wide and on the left, so that it's not taken for a ring or bark.
+const tab_width = 150
+const tab_colour = "#e4e4e4"
+
+const join_clearance = 16
+
 // The longest strip fits across a sheet, and a sheet's last strip ends above the footer.
 claim 2 * end_width + max_rings * slot <= content_width
+claim tab_width + max_piece_rings * slot + end_width <= content_width
 claim first_strip_top + strips_per_sheet * (strip_height + strip_gap) - strip_gap <= body_bottom
 
 const bark_colour = "#4a3524"
 
-// All that's printed on one strip. It has no Tree, so that a beam's years can't be drawn.
-data Cutout { title: Text, date_line: Text, strip: Strip, colour: Text }
+// How a strip ends on its left and on its right. A tab goes under the piece with that number.
+type OldEnd = oldest_ring | tab(under: Int)
+type YoungEnd = bark | cut
 
-pub fn sheet_count(beams: Int) -> Int { (beams + 1).ceil_div(strips_per_sheet) }
+// All that's printed on one strip. It has no Tree, so that a beam's years can't be drawn.
+data Cutout {
+  title: Text,
+  date_line: Text,
+  strip: Strip,
+  colour: Text,
+  newest_ring: Int = 0,  // The number of the ring on its right.
+  old_end: OldEnd = :oldest_ring,
+  young_end: YoungEnd = :bark,
+}
+
+fn Cutout.is_whole(self) -> Bool { @old_end == :oldest_ring and @young_end == :bark }
+
+pub fn sheet_count(strips: Int) -> Int { strips.ceil_div(strips_per_sheet) }
 
 // Returns an SVG file for each sheet.
 pub fn draw(puzzle: Puzzle, paper: Paper) -> List<Text> {
   advice = "Cut along the dashed lines. Strips only match if they share at least {puzzle.chain.min_overlap} rings."
   var sheets = List<Text>()
-  for group in cutouts(puzzle).chunks(strips_per_sheet) {
+  strips = cutouts(puzzle)
+  for group in strips.chunks(strips_per_sheet) {
     var body = [text(0, 112, :body, advice)] + List<Html>()
     for row, cutout in group {
       body.push(
-        moved(0, first_strip_top + row * (strip_height + strip_gap), draw_cutout(cutout, puzzle))
+        moved(
+          0,
+          first_strip_top + row * (strip_height + strip_gap),
+          draw_cutout(cutout, puzzle.label()),
+        )
       )
     }
 
-    footer = "{puzzle.label()} · Sheet {sheets.size + 1} of {sheet_count(puzzle.beams.size)} · Print every sheet at the same size."
+    footer = "{puzzle.label()} · Sheet {sheets.size + 1} of {sheet_count(strips.size)} · Print every sheet at the same size."
     sheets.push(document(paper, "The timbers of {puzzle.town}", footer, body))
   }
 
@@ -49,22 +80,19 @@ pub fn draw(puzzle: Puzzle, paper: Paper) -> List<Text> {
 }
 
 fn cutouts(puzzle: Puzzle) -> List<Cutout> {
+  // The oak comes first, whole or in its pieces.
+  spec oak_strips = max(puzzle.chain.pieces.size, 1)
+  claim result.size == oak_strips + puzzle.beams.size
+  claim if puzzle.chain.pieces.is_empty() { result[0].strip == puzzle.chain.trees[0].strip }
+  claim every i, piece in puzzle.chain.pieces { result[i].strip == piece.strip }
+
   // The beams keep the order of their letters, and each has its own tree's rings.
-  claim result.size == puzzle.beams.size + 1 and result[0].strip == puzzle.chain.trees[0].strip
   claim every i, beam in puzzle.beams {
-    result[i + 1].title == beam.title()
-      and result[i + 1].strip == puzzle.chain.trees[beam.link].strip
+    result[oak_strips + i].title == beam.title()
+      and result[oak_strips + i].strip == puzzle.chain.trees[beam.link].strip
   }
 
-  living = puzzle.chain.living_tree()
-  first = Cutout {
-    title: "The living oak",
-    date_line: "Ring 0 grew in {living.last_year()}",
-    strip: living.strip,
-    colour: leaf_colour,
-  }
-
-  [first] + puzzle.beams.map(beam => Cutout {
+  oak_cutouts(puzzle.chain.living_tree(), puzzle.chain.pieces) + puzzle.beams.map(beam => Cutout {
     title: beam.title(),
     date_line: "Felled in __________",
     strip: puzzle.tree_of(beam).strip,
@@ -72,20 +100,58 @@ fn cutouts(puzzle: Puzzle) -> List<Cutout> {
   })
 }
 
-fn draw_cutout(cutout: Cutout, puzzle: Puzzle) -> Html {
-  rings_width = cutout.strip.size() * slot
-  width = rings_width + 2 * end_width
-  parts = [
-    moved(end_width, 0, slots(cutout.strip)),
-    moved(end_width, baseline, bars(cutout.strip, _ => cutout.colour)),
-    moved(end_width, baseline, ring_numbers(cutout.strip)),
-    text(end_width, 54, :label, cutout.title),
-    text(width / 2, 52, :small, puzzle.label(), :middle),
-    text(end_width + rings_width, 54, :label, cutout.date_line, :end),
-    rectangle(width - end_width + 8, 0, end_width - 8, strip_height, bark_colour),
-    end_label(end_width / 2, "OLDEST RING", page.faint_ink),
-    end_label(width - end_width / 2 + 4, "BARK", "white"),
+fn oak_cutouts(oak: Tree, pieces: [Tree]) -> List<Cutout> {
+  date_line = "Ring 0 grew in {oak.last_year()}"
+  if pieces.is_empty() {
+    return [Cutout { title: "The living oak", date_line, strip: oak.strip, colour: leaf_colour }]
+  }
+
+  List.filled_by(pieces.size, at => Cutout {
+    title: "The living oak, piece {at + 1} of {pieces.size}",
+    date_line,
+    strip: pieces[at].strip,
+    colour: leaf_colour,
+    newest_ring: oak.last_year() - pieces[at].last_year(),
+    old_end: if at + 1 < pieces.size { :tab(under: at + 2) } else { :oldest_ring },
+    young_end: if at == 0 { :bark } else { :cut },
+  })
+}
+
+fn draw_cutout(cutout: Cutout, label: Str) -> Html {
+  left = match cutout.old_end {
+    :oldest_ring => end_width
+    :tab(_) => tab_width
+  }
+
+  right = left + cutout.strip.size() * slot
+  width = match cutout.young_end {
+    :bark => right + end_width
+    :cut => right
+  }
+
+  var parts: List<Html> = [
+    moved(left, 0, slots(cutout.strip)),
+    moved(left, baseline, bars(cutout.strip, _ => cutout.colour)),
+    moved(left, baseline, ring_numbers(cutout.strip, cutout.newest_ring)),
+    if cutout.is_whole() {
+      top_line(cutout, label, left, right)
+    } else {
+      fitted_top_line(cutout, label, left, right)
+    },
   ]
+
+  if cutout.young_end == :bark {
+    parts.push(rectangle(right + 8, 0, end_width - 8, strip_height, bark_colour))
+  }
+
+  parts.push(match cutout.old_end {
+    :oldest_ring => end_label(end_width / 2, "OLDEST RING", page.faint_ink)
+    :tab(under) => tab(under)
+  })
+
+  if cutout.young_end == :bark {
+    parts.push(end_label(right + end_width / 2 + 4, "BARK", "white"))
+  }
 
   """
     <g class="strip">
@@ -93,6 +159,50 @@ fn draw_cutout(cutout: Cutout, puzzle: Puzzle) -> Html {
     </g>
 
     """
+}
+
+fn top_line(cutout: Cutout, label: Str, left: Int, right: Int) -> Html {
+  Html.join([
+    text(left, top_line_baseline, :label, cutout.title),
+    text((left + right) / 2, top_line_baseline - 2, :small, label, :middle),
+    text(right, top_line_baseline, :label, cutout.date_line, :end),
+  ])
+}
+
+// A piece has more words than a whole strip, and may be much shorter. So they're spaced by their
+// lengths, kept back from its joins, and made smaller if they still need more room.
+fn fitted_top_line(cutout: Cutout, label: Str, left: Int, right: Int) -> Html {
+  room = right - left - 2 * join_clearance
+  title_length = room_for(cutout.title, :label)
+  date_length = room_for(cutout.date_line, :label)
+  length = max(room, title_length + room_for(label, :small) + date_length)
+  words = Html.join([
+    text(0, 0, :label, cutout.title),
+    text((title_length + length - date_length) / 2, -2, :small, label, :middle),
+    text(length, 0, :label, cutout.date_line, :end),
+  ])
+
+  scale = (F64(room) / F64(length)).to_fixed(5)
+  """
+    <g transform="translate({left + join_clearance} {top_line_baseline}) scale({scale} {scale})">
+    {words}</g>
+
+    """
+}
+
+// This leaves a gap after the words, even in a wide font.
+fn room_for(words: Str, style: Style) -> Int { (words.char_count() + 1) * style.size * 6 / 10 }
+
+// The next piece's cut end covers the tab, right up to the line.
+fn tab(under: Int) -> Html {
+  parts = [
+    rectangle(0, 0, tab_width, strip_height, tab_colour),
+    line(tab_width, 0, tab_width, strip_height, ink),
+    end_label(tab_width / 2 - 22, "TAPE THIS TAB", ink),
+    end_label(tab_width / 2 + 22, "UNDER PIECE {under}", ink),
+  ]
+
+  "<g class='tab'>\n{parts}</g>\n"
 }
 
 // The lines between the slots reach both edges, where they meet the next strip's.

@@ -1,4 +1,5 @@
 import ./forest { Plan }
+import ./pieces { pieces_of }
 import ./printed { Mark, groups, marks_of, only_group, text_starting, words_of }
 import ./samples { invented, telling_plans }
 
@@ -14,7 +15,7 @@ fn dashed_line(strip: [Mark]) -> Mark {
 test "every strip is on exactly one sheet" (seed: u32, plan: Plan, paper: Paper) {
   puzzle = invented(seed, plan)
   sheets = draw(puzzle, paper)
-  expect sheets.size == sheet_count(plan.beams)
+  expect sheets.size == sheet_count(plan.beams + 1)
 
   printed = sheets.join("")
   expect printed.count("The living oak") == 1
@@ -123,4 +124,96 @@ test "no colour or indent hints at a ring's kind or a beam's place" (seed: u32, 
 
   palettes = strips[1..].map(strip => Set.of(strip.map(mark => mark.colour)))
   expect palettes.all(palette => palette == palettes[0])
+}
+
+fn oak_with(rings: Size) -> Tree {
+  Tree { first_year: 2027 - rings, strip: Strip(List.filled_by(rings, ring => 200 - ring % 199)) }
+}
+
+// Returns each piece's marks, measured from its own top left corner.
+fn printed_pieces(oak: Tree, label: Str = "Fernwick") -> List<List<Mark>> {
+  oak_cutouts(oak, pieces_of(oak)).map(cutout => marks_of(draw_cutout(cutout, label).xml()))
+}
+
+// The limits, the shortest pieces, and uneven ones.
+const telling_oaks: List<Size> = [100, 101, 151, 203, 300, 351, 399, 400]
+
+test "taped by their tabs, the pieces are one unbroken oak" {
+  oak = oak_with(each(telling_oaks))
+  pieces = printed_pieces(oak)
+
+  // Each piece in turn is laid with its cut end on the line of the tab that names it.
+  var taped = List<(F64, F64, Text)>(), piece = copy pieces[0], moved_by = 0.0
+  loop {
+    numbers = only_group(piece, "numbers")
+    for ring, bar in reverse only_group(piece, "rings") {
+      expect bar.left < numbers[ring].middle() < bar.right
+      taped.push((moved_by + bar.left, bar.height(), numbers[ring].words))
+    }
+
+    [tab] = groups(piece, "tab") else break
+    edge = tab.first_where(mark => mark.shape == :line) else panic("a tab has a line")
+    named = text_starting(tab, "UNDER PIECE ").words.trim_prefix("UNDER PIECE ")
+    [next] = pieces.filter(
+      other => words_of(other).has("The living oak, piece {named} of {pieces.size}")
+    ) else panic("a tab names one piece")
+    moved_by += edge.left - dashed_line(next).right
+    piece = next
+  }
+
+  expect words_of(piece).has("OLDEST RING")
+  expect taped == List.filled_by(
+    oak.strip.size(),
+    age => (taped[0].0 - F64(45 * age), F64(oak.strip.widths[oak.strip.size() - 1 - age]), "{age}"),
+  )
+}
+
+test "a piece says which it is, the year of ring 0, and what's at each end" {
+  pieces = printed_pieces(oak_with(each(telling_oaks)))
+  for at, piece in pieces {
+    var expected: List<Text> = [
+      "The living oak, piece {at + 1} of {pieces.size}",
+      "Fernwick",
+      "Ring 0 grew in 2026",
+    ]
+    expected.append(
+      if at == pieces.size - 1 {
+        ["OLDEST RING"]
+      } else {
+        ["TAPE THIS TAB", "UNDER PIECE {at + 2}"]
+      }
+    )
+    if at == 0 { expected.push("BARK") }
+    expect words_of(piece.filter(mark => not mark.groups.has("numbers"))) == expected
+    expect piece.count(mark => mark.colour == bark_colour) == if at == 0 { 1 } else { 0 }
+    if at > 0 {
+      expect only_group(piece, "slots").map(edge => edge.left).max_by(x => x)
+        == dashed_line(piece).right
+    }
+  }
+}
+
+test "a tab looks like neither a ring nor bark, and hides nothing else when it's covered" {
+  piece = printed_pieces(oak_with(100))[0]
+  patch = only_group(piece, "tab")[0]
+  expect patch.width() > 3.0 * 45.0 and patch.height() == dashed_line(piece).height()
+  expect patch.left == dashed_line(piece).left
+  for mark in piece.filter(other => not other.groups.has("tab") and other.colour != "none") {
+    expect mark.colour != patch.colour and mark.inked().left >= patch.right
+  }
+}
+
+test "no words collide or leave a piece, even with the longest label" {
+  label =
+    each("Fernwick, puzzle no. 1-2-8-100", "Bramblehaven, puzzle no. {Int.max_value()}-12-20-400")
+  for piece in printed_pieces(oak_with(each(telling_oaks)), label) {
+    solid = piece
+      .filter(mark => mark.shape == :text or mark.groups.has("rings"))
+      .map(mark => mark.inked())
+    for at, mark in solid {
+      expect mark.is_inside(dashed_line(piece))
+      expect solid[at + 1..].filter(later => later.overlaps(mark)) == []
+      expect mark.shape != :text or mark.font_size >= 19.0
+    }
+  }
 }
