@@ -1,4 +1,4 @@
-import ./sketches { sketch }
+import ./sketches { older_piece, sketch, sketched_beam, younger_piece }
 
 fn tree(first_year: Year, rings: Str) -> Tree { Tree { first_year, strip: sketch(rings) } }
 
@@ -45,17 +45,13 @@ test "a beam has to reach the tree ahead of it, and be felled earlier" {
   expect Chain.checked([living(), living()], 6) is none
 }
 
-// An ancient oak's two pieces, and a beam whose last 10 rings are the oak's oldest. They're fair.
-const older_piece = ".mmmW.W.W.W.mW....mWWWm..WWW..mm...W.W.WWmWWWW..W."
-const younger_piece = "....WmWWmm.W...WWWm.WWWWmWWm..W..WW..WmW.Wm.mWWmWW"
-const beam = "WWmWWW.Wm...WW....WWm...m.WWmW.mW..mmmW.W.W."
-
 fn ancient(older: Str, younger: Str, buried: Str) -> List<Tree> {
   [tree(1900, older + younger), tree(1910 - buried.size, buried)]
 }
 
 test "an ancient oak's chain has its pieces, from the bark inward" {
-  chain = Chain.checked(ancient(older_piece, younger_piece, beam), 10) else panic("it's fair")
+  chain =
+    Chain.checked(ancient(older_piece, younger_piece, sketched_beam), 10) else panic("it's fair")
   expect chain.pieces.map(piece => piece.first_year) == [1950, 1900]
   expect chain.pieces.map(piece => piece.strip.widths)
     == [sketch(younger_piece).widths, sketch(older_piece).widths]
@@ -68,21 +64,21 @@ fn misleading_until_taped(trees: [Tree]) -> List<Misleading> {
 }
 
 test "a beam that fits at a loose piece's cut end is refused" {
-  trees = ancient(older_piece, older_piece[..10] + younger_piece[10..], beam)
+  trees = ancient(older_piece, older_piece[..10] + younger_piece[10..], sketched_beam)
   expect misleading_until_taped(trees)
     .has(Misleading { upper_year: 1900, lower_year: 1950, rings: 10 })
   expect Chain.checked(trees, 10) is none
 }
 
 test "a piece that fits under another is refused" {
-  trees = ancient(older_piece, older_piece[40..] + younger_piece[10..], beam)
+  trees = ancient(older_piece, older_piece[40..] + younger_piece[10..], sketched_beam)
   expect misleading_until_taped(trees)
     .has(Misleading { upper_year: 1950, lower_year: 1940, rings: 10 })
   expect Chain.checked(trees, 10) is none
 }
 
 test "a piece with no wide ring is refused, since its middling rings would look wide" {
-  trees = ancient(older_piece, younger_piece.replace("W", "m"), beam)
+  trees = ancient(older_piece, younger_piece.replace("W", "m"), sketched_beam)
   expect misleading_until_taped(trees)
     .has(Misleading { upper_year: 1950, lower_year: 1950, rings: 50 })
   expect Chain.checked(trees, 10) is none

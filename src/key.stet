@@ -6,8 +6,14 @@ import ./puzzle { Puzzle }
 import ./rings { bars, overlap_colour, slot, tallest_bar }
 import ./strips { Kind }
 
-const chart_top = 270
-const chart_height = 1530
+const summary_baseline = 116
+const summary_line_height = 46
+
+// These two are below the summary's last baseline.
+const legend_drop = 32
+const chart_drop = 154
+
+const chart_bottom = 1800
 const max_row_height = 260
 
 // A short chain is drawn no wider than this for each year, which leaves room beside it for labels.
@@ -17,10 +23,23 @@ const max_year_width = 20
 const year_label_width = 70
 const max_timeline_width = content_width - year_label_width
 
+// The break at the end of an ancient oak's piece stands in that same room.
+const break_width = 32
+claim 2 * break_width <= year_label_width
+
 table colour_of(kind: Kind) -> Text {
   :wide     => "#1f5f8b"
   :middling => "#9a9186"
   :narrow   => "#c4501b"
+}
+
+// Only an ancient oak's oldest piece is drawn, so that the joins stay large enough to check.
+fn drawn_part(puzzle: Puzzle, link: Size) -> read Tree {
+  if link == 0 and puzzle.chain.pieces.last() is some(oldest) {
+    oldest
+  } else {
+    puzzle.chain.trees[link]
+  }
 }
 
 // Where the years go across the page.
@@ -29,7 +48,7 @@ data Timeline { first_year: Int, years: Int, width: Int }
 fn Timeline.new(puzzle: Puzzle) -> Timeline {
   first_year =
     puzzle.chain.trees.map(tree => Int(tree.first_year)).min() else panic("a chain has trees")
-  years = puzzle.chain.living_tree().last_year() - first_year + 1
+  years = drawn_part(puzzle, 0).last_year() - first_year + 1
   Timeline { first_year, years, width: min(max_timeline_width, years * max_year_width) }
 }
 
@@ -42,9 +61,16 @@ fn Timeline.x(self, year: Int) -> Int {
 pub fn draw(puzzle: Puzzle, paper: Paper, remake: Str) -> Text {
   trees = puzzle.chain.trees
   timeline = Timeline(puzzle)
-  row_height = min(max_row_height, chart_height / trees.size)
-  var body: List<Html> = [text(0, 116, :body, summary(puzzle)), legend()]
+  answers = summary(puzzle)
+  var body = List.filled_by(
+    answers.size,
+    row => text(0, summary_baseline + row * summary_line_height, :body, answers[row]),
+  )
+  summary_bottom = summary_baseline + (answers.size - 1) * summary_line_height
+  body.push(legend(summary_bottom + legend_drop))
 
+  chart_top = summary_bottom + chart_drop
+  row_height = min(max_row_height, (chart_bottom - chart_top) / trees.size)
   for link in 1..trees.size {
     left = timeline.x(trees[link - 1].first_year)
     right = timeline.x(trees[link].last_year() + 1)
@@ -52,10 +78,15 @@ pub fn draw(puzzle: Puzzle, paper: Paper, remake: Str) -> Text {
     body.push(rectangle(left, top, right - left, 2 * row_height - row_height / 10, overlap_colour))
   }
 
-  body.push(axis(timeline, chart_top + trees.size * row_height))
-  for link, tree in trees {
-    drawing = Html.join([draw_tree(tree, timeline, row_height), labels(puzzle, link, timeline)])
-    body.push(moved(0, chart_top + (link + 1) * row_height, "<g class='link'>\n{drawing}</g>\n"))
+  body.push(axis(timeline, chart_top, chart_top + trees.size * row_height))
+  for link in 0..trees.size {
+    tree = drawn_part(puzzle, link)
+    var parts: List<Html> = [draw_tree(tree, timeline, row_height), labels(puzzle, link, timeline)]
+    if tree.last_year() < trees[link].last_year() {
+      parts.push(break_mark(timeline.x(tree.last_year() + 1), row_height))
+    }
+
+    body.push(moved(0, chart_top + (link + 1) * row_height, "<g class='link'>\n{parts}</g>\n"))
   }
 
   document(
@@ -66,14 +97,19 @@ pub fn draw(puzzle: Puzzle, paper: Paper, remake: Str) -> Text {
   )
 }
 
-fn summary(puzzle: Puzzle) -> Text {
+fn summary(puzzle: Puzzle) -> List<Text> {
   oldest = puzzle.chain.trees.size - 1
   founded = puzzle.chain.trees[oldest].last_year()
   last_built = puzzle.chain.trees[1].last_year()
-  "The town began in {founded} with the {puzzle.beam_at(oldest).building}. Its last building was the {puzzle.beam_at(1).building}, {last_built - founded} years later."
+  town = "The town began in {founded} with the {puzzle.beam_at(oldest).building}. Its last building was the {puzzle.beam_at(1).building}, {last_built - founded} years later."
+  if not puzzle.chain.has_ancient_oak() { return [town] }
+  [
+    town,
+    "The last building went up {puzzle.chain.ring_above_bark(1)} years before the oak's ring 0.",
+  ]
 }
 
-fn legend() -> Html {
+fn legend(top: Int) -> Html {
   entries: List<(Text, Text)> = [
     (colour_of(:wide), "Wide ring: a wet year"),
     (colour_of(:middling), "Middling ring"),
@@ -83,8 +119,8 @@ fn legend() -> Html {
 
   var parts = List<Html>(), x = 0
   for (colour, meaning) in entries {
-    parts.push(rectangle(x, 148, 28, 28, colour))
-    parts.push(text(x + 40, 172, :small, meaning))
+    parts.push(rectangle(x, top, 28, 28, colour))
+    parts.push(text(x + 40, top + 24, :small, meaning))
     x += 100 + 13 * meaning.size
   }
 
@@ -92,13 +128,13 @@ fn legend() -> Html {
 }
 
 // Each line runs through the middle of its year's slot.
-fn axis(timeline: Timeline, bottom: Int) -> Html {
+fn axis(timeline: Timeline, top: Int, bottom: Int) -> Html {
   step = if timeline.years <= 150 { 10 } else if timeline.years <= 320 { 20 } else { 50 }
   var parts = List<Html>()
   for year in timeline.first_year.round_up(step)..timeline.first_year + timeline.years by step {
     x = (timeline.x(year) + timeline.x(year + 1)) / 2
-    parts.push(line(x, chart_top - 14, x, bottom + 14, "#e6dfd3"))
-    parts.push(text(x, chart_top - 24, :small, "{year}", :middle))
+    parts.push(line(x, top - 14, x, bottom + 14, "#e6dfd3"))
+    parts.push(text(x, top - 24, :small, "{year}", :middle))
     parts.push(text(x, bottom + 44, :small, "{year}", :middle))
   }
 
@@ -118,19 +154,52 @@ fn draw_tree(tree: Tree, timeline: Timeline, row_height: Int) -> Html {
     """
 }
 
+// Two zigzags, as tall as the tallest bar could be, show that a tree goes on past `x`.
+fn break_mark(x: Int, row_height: Int) -> Html {
+  strokes = 6
+  rise = row_height * 8 / 10 / strokes
+  swing = break_width / 2 - 4
+  var parts = List<Html>()
+  for left in [x + 6, x + break_width - swing] {
+    for stroke in 0..strokes {
+      (from, to) = if stroke % 2 == 0 { (left, left + swing) } else { (left + swing, left) }
+      parts.push(line(from, -stroke * rise, to, -(stroke + 1) * rise, page.ink))
+    }
+  }
+
+  "<g class='break'>\n{parts}</g>\n"
+}
+
 // Writes beside the tree, on the side that has more room.
 fn labels(puzzle: Puzzle, link: Size, timeline: Timeline) -> Html {
-  tree = puzzle.chain.trees[link]
+  tree = drawn_part(puzzle, link)
   left = timeline.x(tree.first_year)
   right = timeline.x(tree.last_year() + 1)
   fits_on_left = left > content_width - right
   x = if fits_on_left { left - 20 } else { right + 20 }
   anchor: page.Anchor = if fits_on_left { :end } else { :start }
+  (upper, lower) = if link == 0 and puzzle.chain.has_ancient_oak() {
+    ancient_oak_notes(puzzle)
+  } else {
+    (how_it_was_dated(puzzle, link), extent(puzzle, link))
+  }
+
   Html.join([
     text(x, -70, :label, headline(puzzle, link), anchor),
-    text(x, -35, :small, how_it_was_dated(puzzle, link), anchor),
-    text(x, -3, :small, extent(puzzle, link), anchor),
+    text(x, -35, :small, upper, anchor),
+    text(x, -3, :small, lower, anchor),
   ])
+}
+
+// Says what's drawn, and what isn't.
+fn ancient_oak_notes(puzzle: Puzzle) -> (Text, Text) {
+  oak = puzzle.chain.living_tree()
+  piece = drawn_part(puzzle, 0)
+  count = puzzle.chain.pieces.size
+  (
+    "Piece {count} of {count}: its oldest {piece.strip.size()} rings, from {piece.first_year}",
+    "After the break, {oak.strip.size() - piece.strip.size()} more rings follow, up to {oak.last_year()}",
+  )
 }
 
 fn headline(puzzle: Puzzle, link: Size) -> Text {

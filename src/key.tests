@@ -2,7 +2,7 @@ import ./chain { Chain }
 import ./forest { Plan }
 import ./printed { Mark, groups, marks_of, only_group, text_starting, words_of }
 import ./puzzle { Beam }
-import ./samples { invented }
+import ./samples { invented, sketched_ancient_puzzle }
 import ./sketches { sketch }
 
 test "the key of a tiny puzzle, worked by hand" {
@@ -23,6 +23,32 @@ test "the key of a tiny puzzle, worked by hand" {
   expect key.contains(">Beam A: the Mill, felled 2004<")
   expect key.contains(">Under ring 1 of the oak: 2005 − 1 = 2004<")
   expect key.contains(">6 rings from 1999, with an overlap of 5<")
+}
+
+test "the key of a small puzzle with an ancient oak, worked by hand" {
+  puzzle = sketched_ancient_puzzle()
+  marks = marks_of(draw(puzzle, :a4, "--seed 3"))
+  expect words_of(marks).has("The last building went up 90 years before the oak's ring 0.")
+
+  [oak, beam] = groups(marks, "link") else panic("it has two trees")
+  expect words_of(oak) == [
+    "The living oak, sampled 1999",
+    "Piece 2 of 2: its oldest 50 rings, from 1900",
+    "After the break, 50 more rings follow, up to 1999",
+  ]
+  expect words_of(beam) == [
+    "Beam A: the Mill, felled 1909",
+    "Under ring 90 of the oak: 1999 − 90 = 1909",
+    "44 rings from 1866, with an overlap of 10",
+  ]
+
+  // The timeline stops where the piece does, and the break is just beyond it.
+  drawn = only_group(oak, "rings")
+  expect drawn.size == 50 and drawn[1].left - drawn[0].left > 19.9
+  expect words_of(only_group(marks, "axis")).max_by(year => year) == "1940"
+  zigzags = only_group(marks, "break")
+  expect zigzags.all(stroke => 0.0 < stroke.middle() - drawn[49].right < 35.0)
+  expect drawn.all(bar => zigzags.any(stroke => stroke.bottom < bar.top))
 }
 
 test "the key has every tree, and every beam's felling year" (seed: u32, plan: Plan) {

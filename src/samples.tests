@@ -1,6 +1,8 @@
 // Gives tests a whole puzzle.
+import ./chain { Chain, Tree }
 import ./forest { Plan }
-import ./puzzle { Puzzle, Seed }
+import ./puzzle { Beam, Puzzle, Seed }
+import ./sketches { older_piece, sketch, sketched_beam, younger_piece }
 
 // The usual plan, one that fills a sheet exactly, and the extremes.
 pub const telling_plans: List<Plan> = [
@@ -14,4 +16,18 @@ pub const telling_plans: List<Plan> = [
 
 pub fn invented(seed: Seed, plan: Plan) -> Puzzle {
   Puzzle.invent(seed, plan) else panic("the search gave up")
+}
+
+// The oak grew from 1900 to 1999, and the beam's tree from 1866 to 1909.
+pub fn sketched_ancient_puzzle() -> Puzzle {
+  trees: List<Tree> = [
+    Tree { first_year: 1900, strip: sketch(older_piece + younger_piece) },
+    Tree { first_year: 1866, strip: sketch(sketched_beam) },
+  ]
+  Puzzle {
+    seed: 3,
+    town: "Fernwick",
+    chain: Chain.checked(trees, 10) else panic("it's fair"),
+    beams: [Beam { letter: 'A', building: "Mill", link: 1 }],
+  }
 }

@@ -9,3 +9,8 @@ table width_of(ring: u8) -> Width {
 }
 
 pub fn sketch(rings: Str) -> Strip { Strip(rings.bytes.map(ring => width_of(ring))) }
+
+// An ancient oak's two pieces, and a beam whose last 10 rings are the oak's oldest. They're fair.
+pub const older_piece = ".mmmW.W.W.W.mW....mWWWm..WWW..mm...W.W.WWmWWWW..W."
+pub const younger_piece = "....WmWWmm.W...WWWm.WWWWmWWm..W..WW..WmW.Wm.mWWmWW"
+pub const sketched_beam = "WWmWWW.Wm...WW....WWm...m.WWmW.mW..mmmW.W.W."
