@@ -28,7 +28,7 @@ pub fn draw(puzzle: Puzzle, paper: Paper) -> Text {
       "Each bar on a strip is one ring, and the taller the bar, the wider the ring.",
       "Some trees grow faster than others, so match the pattern and not the heights.",
     ])),
-    moved(0, 690, section("Dating a beam", steps(min_overlap))),
+    moved(0, 690, section("Dating a beam", steps(puzzle))),
     moved(0, 1260, example(min_overlap)),
     moved(right_column, 150, answer_table(puzzle)),
     moved(right_column, 1500, questions(puzzle)),
@@ -45,18 +45,27 @@ fn section(heading: Str, lines: [Text]) -> Html {
 }
 
 fn story(puzzle: Puzzle) -> Html {
+  oak = if puzzle.chain.has_ancient_oak() { "an ancient living oak" } else { "a living oak" }
   section("The dig", [
     "Drifting sand buried {puzzle.town}, and nobody remembers when it was built.",
     "Diggers have found {puzzle.beams.size} oak beams, each from a different building, and have",
-    "taken a sample from a living oak nearby. Can you date the town?",
+    "taken a sample from {oak} nearby. Can you date the town?",
   ])
 }
 
-fn steps(min_overlap: Int) -> List<Text> {
-  [
-    "1. Cut out the strips, and keep their bark on the right. Start with the living oak.",
+fn steps(puzzle: Puzzle) -> List<Text> {
+  getting_ready: List<Text> = if puzzle.chain.has_ancient_oak() {
+    [
+      "1. Cut out the strips. Tape the oak together first: each tab goes under the piece",
+      "\u{a0}\u{a0}\u{a0}\u{a0}that it names. Keep all the bark on the right, and start at the oak's oldest end.",
+    ]
+  } else {
+    ["1. Cut out the strips, and keep their bark on the right. Start with the living oak."]
+  }
+
+  getting_ready + [
     "2. Slide a beam's bark end along under the oak's oldest rings, a ring at a time.",
-    "3. Look for a place where at least {min_overlap} rings overlap, and all of them match: wide",
+    "3. Look for a place where at least {puzzle.chain.min_overlap} rings overlap, and all of them match: wide",
     "\u{a0}\u{a0}\u{a0}\u{a0}with wide, narrow with narrow. If there isn't one, try another beam.",
     "4. Read the number of the ring above the beam's ring 0. Subtract it from the",
     "\u{a0}\u{a0}\u{a0}\u{a0}year of the upper strip's ring 0. That's when the beam's tree was felled!",
@@ -127,11 +136,22 @@ fn answer_table(puzzle: Puzzle) -> Html {
 }
 
 fn questions(puzzle: Puzzle) -> Html {
-  Html.join([
-    text(0, 0, :heading, "The story of {puzzle.town}"),
-    text(0, 60, :body, "Each building went up in the year its tree was felled."),
-    text(0, 140, :body, "The town began in _______ with the _______________."),
-    text(0, 220, :body, "Its last building was the _______________,"),
-    text(0, 300, :body, "_______ years later."),
-  ])
+  var lines: List<Text> = [
+    "Each building went up in the year its tree was felled.",
+    "The town began in _______ with the _______________.",
+    "Its last building was the _______________,",
+  ]
+
+  if puzzle.chain.has_ancient_oak() {
+    lines.push("_______ years later. The last building went up")
+    lines.push("_______ years before the oak's ring 0.")
+  } else {
+    lines.push("_______ years later.")
+  }
+
+  // An extra line has to end above the footer.
+  spacing = if puzzle.chain.has_ancient_oak() { 70 } else { 80 }
+  var parts: List<Html> = [text(0, 0, :heading, "The story of {puzzle.town}")]
+  for index, words in lines { parts.push(text(0, 60 + index * spacing, :body, words)) }
+  Html.join(parts)
 }

@@ -2,7 +2,7 @@ import ./chain { Chain, Tree }
 import ./forest { MinOverlap, Plan }
 import ./printed { groups, marks_of, text_starting, words_of }
 import ./puzzle { Beam }
-import ./samples { invented }
+import ./samples { invented, sketched_ancient_puzzle }
 import ./strips { compare, shared_rings }
 
 test "the example obeys the instructions, whatever the overlap" {
@@ -71,6 +71,18 @@ test "the instructions give the method that's known to find the key's years" {
       "Now find the beam that fits under this one",
     )
   )
+}
+
+test "only with an ancient oak, the children tape it first, and say how long ago the town was lost" {
+  ancient = words_of(marks_of(draw(sketched_ancient_puzzle(), :a4))).join(" ").replace("\u{a0}", "")
+  usual = words_of(marks_of(worksheet_for(10))).join(" ").replace("\u{a0}", "")
+  words = each(
+    "a sample from an ancient living oak",
+    "1. Cut out the strips. Tape the oak together first: each tab goes under the piece that it names.",
+    "Keep all the bark on the right, and start at the oak's oldest end. 2. Slide a beam's bark end",
+    "The last building went up _______ years before the oak's ring 0.",
+  )
+  expect ancient.contains(words) and not usual.contains(words)
 }
 
 test "the worksheet states the overlap, and has a row for each beam" (seed: u32, plan: Plan) {
