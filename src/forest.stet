@@ -1,7 +1,10 @@
 // Cuts overlapping samples from trees that grew in the same weather, and replaces the stretches of
 // weather that would mislead. A slip here can't make a puzzle unfair: its Chain would be refused.
 import random { Rng }
-import ./chain { Chain, Misleading, Tree, Year, misleading_alignments, shared_years }
+import ./chain {
+  Chain, Misleading, Tree, Year, misleading_alignments, shared_years, with_loose_pieces,
+}
+import ./pieces { min_ancient_rings }
 import ./strips { Strip }
 import ./weather { Weather }
 
@@ -13,10 +16,19 @@ pub type BeamCount = Int where 2 <= it <= max_beams
 // two ends would leave it hardly any years of its own.
 pub type MinOverlap = Int where 8 <= it <= 20
 
-// The longest chain spans under 700 years, so from these it never reaches back to the year 0.
+pub const max_oak_rings = 400
+pub type OakRings = Int where min_ancient_rings <= it <= max_oak_rings
+
+// The longest chain spans 952 years, so from these it never reaches back to the year 0.
 pub type SampleYear = Int where 1000 <= it <= 9999
 
-pub data Plan { beams: BeamCount, min_overlap: MinOverlap, sample_year: SampleYear }
+// Without `oak_rings`, the living oak is about as long as a beam.
+pub data Plan {
+  beams: BeamCount,
+  min_overlap: MinOverlap,
+  sample_year: SampleYear,
+  oak_rings: OakRings? = none,
+}
 
 // The longest strip just fits across a sheet.
 pub const max_rings = 54
@@ -34,7 +46,7 @@ const max_quirk = 2
 
 const max_replaced_years = 3
 
-// The hardest plan, with 12 beams and an overlap of 8, takes a few hundred.
+// The hardest plan, with 12 beams, an overlap of 8 and the oldest oak, takes several hundred.
 const max_replacements = 20_000
 
 // What's fixed about a tree, whatever the weather. It has a quirk for each of its rings.
@@ -44,6 +56,15 @@ spec fn Sample.last_year(self) -> Int { @first_year + @quirks.size - 1 }
 
 spec fn reaches(younger: Sample, older: Sample, min_overlap: Int) -> Bool {
   min_overlap <= older.last_year() - younger.first_year + 1 <= min_overlap + 7
+}
+
+// Whether the tree at this place in the chain may have this many rings.
+spec fn is_planned_length(plan: Plan, link: Int, rings: Int) -> Bool {
+  if link == 0 and plan.oak_rings is some(oak_rings) {
+    rings == oak_rings
+  } else {
+    44 <= rings <= 54
+  }
 }
 
 // Returns none if the search gives up, which it hasn't been seen to do.
@@ -56,7 +77,7 @@ pub fn grow_chain(edit rng: Rng, plan: Plan) -> Chain? {
   }
 
   claim if result is some(chain) {
-    every tree in chain.trees { 44 <= tree.strip.widths.size <= 54 }
+    every i, tree in chain.trees { is_planned_length(plan, i, tree.strip.widths.size) }
   }
 
   claim if result is some(chain) {
@@ -74,7 +95,7 @@ pub fn grow_chain(edit rng: Rng, plan: Plan) -> Chain? {
 // Returns the living tree's sample, and then each beam's, from the youngest to the oldest.
 fn cut_samples(edit rng: Rng, plan: Plan) -> List<Sample> {
   claim result.size == plan.beams + 1 and result[0].last_year() == plan.sample_year
-  claim every sample in result { 44 <= sample.quirks.size <= 54 }
+  claim every i, sample in result { is_planned_length(plan, i, sample.quirks.size) }
   claim every i in 1..result.size { reaches(result[i - 1], result[i], plan.min_overlap) }
 
   // No two trees grow at the same rate.
@@ -91,7 +112,7 @@ fn cut_samples(edit rng: Rng, plan: Plan) -> List<Sample> {
   var samples = List<Sample>(), last_year: Int = plan.sample_year
   for at, rate in rates {
     invariant samples.size == at and every i in 0..at { samples[i].rate == rates[i] }
-    invariant every sample in samples { 44 <= sample.quirks.size <= 54 }
+    invariant every i, sample in samples { is_planned_length(plan, i, sample.quirks.size) }
     invariant every i in 1..at { reaches(samples[i - 1], samples[i], plan.min_overlap) }
     invariant if at == 0 {
       last_year == plan.sample_year
@@ -100,7 +121,12 @@ fn cut_samples(edit rng: Rng, plan: Plan) -> List<Sample> {
         and 0 <= last_year - samples[at - 1].first_year + 1 - plan.min_overlap <= 7
     }
 
-    rings = rng.between(min_rings, max_rings)
+    rings: Int = if at == 0 and plan.oak_rings is some(oak_rings) {
+      oak_rings
+    } else {
+      rng.between(min_rings, max_rings)
+    }
+
     first_year = last_year - rings + 1
     quirks = List.filled_by(rings, _ => rng.between(-max_quirk, max_quirk))
     samples.push(Sample { first_year, rate, quirks })
@@ -140,11 +166,11 @@ fn replace_misleading_stretches(
   samples: [Sample],
   min_overlap: MinOverlap,
 ) {
-  var misleading = misleading_alignments(grow(samples, weather), min_overlap)
+  var misleading = misleading_alignments(with_loose_pieces(grow(samples, weather)), min_overlap)
   for _ in 0..max_replacements {
     target = rng.choice(misleading) else return
     proposed = with_stretch_replaced(edit rng, weather, target)
-    remaining = misleading_alignments(grow(samples, proposed), min_overlap)
+    remaining = misleading_alignments(with_loose_pieces(grow(samples, proposed)), min_overlap)
     if remaining.size <= misleading.size {
       weather = proposed
       misleading = remaining

@@ -11,12 +11,32 @@ test "every plan gets a chain of the size that it asks for" (seed: u32, plan: Pl
   chain = chain_for(seed, plan)
   expect chain.trees.size == plan.beams + 1
   expect chain.living_tree().last_year() == plan.sample_year
-  expect chain.trees.all(tree => 44 <= tree.strip.size() <= 54)
+  expect chain.trees[1..].all(tree => 44 <= tree.strip.size() <= 54)
+  oak_rings = chain.living_tree().strip.size()
+  expect if plan.oak_rings is some(asked_for) {
+    oak_rings == asked_for
+  } else {
+    44 <= oak_rings <= 54
+  }
 }
 
 test "the hardest plan gets a chain" {
-  plan = Plan { beams: 12, min_overlap: 8, sample_year: 1000 }
+  plan = Plan { beams: 12, min_overlap: 8, sample_year: 1000, oak_rings: each(none, 351, 400) }
   expect chain_for(each(0..5), plan).trees.size == 13
+}
+
+test "with an oak of 300 rings, the last building is 283 to 290 years old" (seed: u32) {
+  expect 283 <= 2026 - chain_for(seed, Plan { ..usual, oak_rings: 300 }).trees[1].last_year() <= 290
+}
+
+test "a ring is the same kind on its piece as on the whole oak" (
+  seed: u32,
+  plan: Plan,
+  rings: OakRings,
+) {
+  chain = chain_for(seed, Plan { ..plan, oak_rings: rings })
+  expect chain.pieces.reversed().flat_map(piece => piece.strip.kinds)
+    == chain.living_tree().strip.kinds
 }
 
 test "the usual plan spans centuries" (seed: u32) {
@@ -84,7 +104,8 @@ test "no finished strip has more than three rings of a kind in a row" (seed: u32
 }
 
 test "no ring is a close call between two kinds" (seed: u32, plan: Plan) {
-  for tree in chain_for(seed, plan).trees {
+  chain = chain_for(seed, plan)
+  for tree in chain.trees + chain.pieces {
     widest = tree.strip.widths.max() else panic("a strip has rings")
     for width in tree.strip.widths { expect width * 100 / widest is 0..=36 | 50..=72 | 88..=100 }
   }

@@ -60,6 +60,13 @@ test "the key has every tree, and every beam's felling year" (seed: u32, plan: P
   }
 }
 
+// How many of a tree's rings the key should draw, from the oldest. An ancient oak's last piece is
+// one of its shortest.
+fn rings_drawn(tree: Tree) -> Int {
+  rings = tree.strip.size()
+  if rings < 100 { rings } else { rings / rings.ceil_div(50) }
+}
+
 // Returns the square that's nearest to the left of these words in the legend.
 fn swatch(marks: [Mark], meaning: Str) -> Mark {
   words = text_starting(marks, meaning)
@@ -80,11 +87,12 @@ test "the legend's colours are the ones that the rings are drawn in" (seed: u32,
 
   rows = groups(marks, "rings")
   for link, tree in puzzle.chain.trees {
-    expect rows[link].map(bar => bar.colour) == tree.strip.kinds.map(kind => match kind {
-      :wide => wide
-      :middling => middling
-      :narrow => narrow
-    })
+    expect rows[link].map(bar => bar.colour)
+      == tree.strip.kinds[..rings_drawn(tree)].map(kind => match kind {
+        :wide => wide
+        :middling => middling
+        :narrow => narrow
+      })
   }
 }
 
@@ -134,11 +142,20 @@ test "each tree's bars are to the key's one scale, and beside its own words" (
   puzzle = invented(seed, plan)
   rows = groups(marks_of(draw(puzzle, :a4, "")), "link")
   oak = puzzle.chain.trees[0].strip
-  expect words_of(rows[0]) == [
-    "The living oak, sampled {plan.sample_year}",
-    "Still standing",
-    "{oak.size()} rings from {plan.sample_year - oak.size() + 1}",
-  ]
+  first_year = plan.sample_year - oak.size() + 1
+  drawn = rings_drawn(puzzle.chain.trees[0])
+  notes: List<Text> = if plan.oak_rings is some(rings) {
+    [
+      "Piece {rings.ceil_div(50)} of {rings.ceil_div(50)}: its oldest {drawn} rings, from {first_year}",
+      "After the break, {rings - drawn} more rings follow, up to {plan.sample_year}",
+    ]
+  } else {
+    ["Still standing", "{oak.size()} rings from {first_year}"]
+  }
+
+  expect words_of(rows[0]) == ["The living oak, sampled {plan.sample_year}"] + notes
+  expect rows[0].any(mark => mark.groups.has("break")) == (plan.oak_rings is not none)
+  expect rows[1..].all(row => groups(row, "break").is_empty())
 
   scale = only_group(rows[0], "rings")[0].height() / F64(oak.widths[0])
   expect scale > 0.4

@@ -36,6 +36,10 @@ pub fn Puzzle.invent(seed: Seed, plan: Plan) -> Puzzle? {
       and puzzle.chain.trees[0].last_year() == plan.sample_year
   }
 
+  claim if result is some(puzzle) and plan.oak_rings is some(rings) {
+    puzzle.chain.trees[0].strip.widths.size == rings
+  }
+
   // Each buried tree is exactly one beam, and their letters don't give the order away.
   claim if result is some(puzzle) { puzzle.beams.size == plan.beams }
   claim if result is some(puzzle) { has_each_link(puzzle.beams.map(beam => beam.link)) }
@@ -70,7 +74,8 @@ pub fn Puzzle.beam_at(self, link: Size) -> read Beam {
 // Goes on every page and strip, so that two puzzles' pieces can be sorted out. The number has
 // each option that changes the rings.
 pub fn Puzzle.label(self) -> Text {
-  "{@town}, puzzle no. {@seed}-{@beams.size}-{@chain.min_overlap}"
+  oak = if @chain.has_ancient_oak() { "-{@chain.living_tree().strip.size()}" } else { "" }
+  "{@town}, puzzle no. {@seed}-{@beams.size}-{@chain.min_overlap}{oak}"
 }
 
 pub fn Beam.title(self) -> Text { "Beam {@letter}: the {@building}" }

@@ -1,3 +1,4 @@
+import ./forest { OakRings }
 import ./samples { invented }
 
 test "each buried tree is one beam, with a letter and a building of its own" (
@@ -54,6 +55,15 @@ test "a seed repeats its puzzle, and another seed doesn't" {
   expect invented(8, plan).chain.living_tree().strip.widths != rings
 }
 
+test "an ancient oak adds a part to the puzzle's number, and keeps its town" (
+  seed: Seed,
+  rings: OakRings,
+) {
+  plan = Plan { beams: 2, min_overlap: 20, sample_year: 2026 }
+  expect invented(seed, Plan { ..plan, oak_rings: rings }).label()
+    == "{invented(seed, plan).label()}-{rings}"
+}
+
 fn rings_of(puzzle: Puzzle) -> List<List<Int>> {
   puzzle.chain.trees.map(tree => tree.strip.widths.map(width => Int(width)))
 }
@@ -70,6 +80,7 @@ test "puzzles with the same label have the same strips, whatever options made th
     invented(seed, Plan { ..plan, beams: other.beams }),
     invented(seed, Plan { ..plan, min_overlap: other.min_overlap }),
     invented(seed, Plan { ..plan, sample_year: other.sample_year }),
+    invented(seed, Plan { ..plan, oak_rings: other.oak_rings }),
   ] {
     expect (twin.label() == puzzle.label())
       == (rings_of(twin) == rings_of(puzzle) and twin.beams == puzzle.beams)

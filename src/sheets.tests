@@ -12,13 +12,23 @@ fn dashed_line(strip: [Mark]) -> Mark {
   strip.first_where(mark => mark.colour == "none") else panic("a strip has a line to cut along")
 }
 
+// How many strips the oak should be printed on.
+fn oak_strips(plan: Plan) -> Int {
+  if plan.oak_rings is some(rings) { rings.ceil_div(50) } else { 1 }
+}
+
+fn label_for(puzzle: Puzzle, plan: Plan) -> Text {
+  oak = if plan.oak_rings is some(rings) { "-{rings}" } else { "" }
+  "{puzzle.town}, puzzle no. {puzzle.seed}-{plan.beams}-{plan.min_overlap}{oak}"
+}
+
 test "every strip is on exactly one sheet" (seed: u32, plan: Plan, paper: Paper) {
   puzzle = invented(seed, plan)
   sheets = draw(puzzle, paper)
-  expect sheets.size == sheet_count(plan.beams + 1)
+  expect sheets.size == (oak_strips(plan) + plan.beams).ceil_div(5)
 
   printed = sheets.join("")
-  expect printed.count("The living oak") == 1
+  expect printed.count("The living oak") == oak_strips(plan)
   for beam in puzzle.beams { expect printed.count("Beam {beam.letter}:") == 1 }
 }
 
@@ -34,16 +44,31 @@ test "nothing on the sheets depends on the years, but the living tree's date" (
 test "each strip shows the rings of the tree that it names, oldest first" (seed: u32, plan: Plan) {
   puzzle = invented(seed, plan)
   strips = printed_strips(puzzle)
-  named = [(Text("The living oak"), Size(0))] + puzzle.beams.map(beam => (beam.title(), beam.link))
-  for (name, link) in named {
-    [strip] = strips.filter(marks => words_of(marks).has(name)) else panic("it's on one strip")
-    expect only_group(strip, "rings").map(bar => bar.height())
+  count = oak_strips(plan)
+  oak_names: List<Text> = if count == 1 {
+    ["The living oak"]
+  } else {
+    List.filled_by(count, at => "The living oak, piece {count - at} of {count}")
+  }
+
+  named =
+    [(oak_names, Size(0))] + puzzle.beams.map(beam => ([beam.title()] + List<Text>(), beam.link))
+  for (names, link) in named {
+    drawn = names.flat_map(name => {
+      [strip] = strips.filter(marks => words_of(marks).has(name)) else panic("it's on one strip")
+      only_group(strip, "rings")
+    })
+
+    expect drawn.map(bar => bar.height())
       == puzzle.chain.trees[link].strip.widths.map(width => F64(width))
   }
 }
 
 test "on paper, each bar stands alone in a 4.5 mm slot, over its own number" {
-  for strip in printed_strips(invented(1, each(telling_plans))) {
+  plan = each(telling_plans)
+  var oak_rings_so_far = 0
+  for at, strip in printed_strips(invented(1, plan)) {
+    newest = if at < oak_strips(plan) { oak_rings_so_far } else { 0 }
     drawn = only_group(strip, "rings")
     numbers = only_group(strip, "numbers")
     var edges = only_group(strip, "slots").map(edge => edge.left)
@@ -54,11 +79,16 @@ test "on paper, each bar stands alone in a 4.5 mm slot, over its own number" {
       expect edges[ring] < bar.left and bar.right < edges[ring + 1]
       expect bar.bottom == drawn[0].bottom
       expect bar.left < numbers[ring].middle() < bar.right and numbers[ring].top > bar.bottom
-      expect numbers[ring].words == "{drawn.size - 1 - ring}"
+      expect numbers[ring].words == "{newest + drawn.size - 1 - ring}"
     }
 
-    expect text_starting(strip, "OLDEST RING").middle() < edges[0]
-    expect text_starting(strip, "BARK").middle() > edges[drawn.size]
+    old_end = if at + 1 < oak_strips(plan) { "UNDER PIECE" } else { "OLDEST RING" }
+    expect text_starting(strip, old_end).middle() < edges[0]
+    if newest == 0 {
+      expect text_starting(strip, "BARK").middle() > edges[drawn.size]
+    }
+
+    oak_rings_so_far += drawn.size
   }
 }
 
@@ -86,20 +116,22 @@ test "the strips come in the order of their letters, and say nothing more about 
 ) {
   puzzle = invented(seed, plan)
   strips = printed_strips(puzzle)
-  label = "{puzzle.town}, puzzle no. {seed}-{plan.beams}-{plan.min_overlap}"
-  expect strips.size == plan.beams + 1
-  for at, strip in strips {
-    (title, date_line) = if at == 0 {
-      (Text("The living oak"), "Ring 0 grew in {plan.sample_year}")
-    } else {
-      (
-        "Beam {Char(u8(64 + at))}: the {puzzle.beams[at - 1].building}",
-        Text("Felled in __________"),
-      )
+  label = label_for(puzzle, plan)
+  count = oak_strips(plan)
+  expect strips.size == count + plan.beams
+  said = strips.map(strip => words_of(strip.filter(mark => not mark.groups.has("numbers"))))
+  date_line = "Ring 0 grew in {plan.sample_year}"
+  if count == 1 {
+    expect said[0] == ["The living oak", label, date_line, "OLDEST RING", "BARK"]
+  } else {
+    for at in 0..count {
+      expect said[at][..3] == ["The living oak, piece {at + 1} of {count}", label, date_line]
     }
+  }
 
-    expect words_of(strip.filter(mark => not mark.groups.has("numbers")))
-      == [title, label, date_line, "OLDEST RING", "BARK"]
+  for at, words in said[count..] {
+    title = "Beam {Char(u8(65 + at))}: the {puzzle.beams[at].building}"
+    expect words == [title, label, "Felled in __________", "OLDEST RING", "BARK"]
   }
 }
 
@@ -110,7 +142,7 @@ test "around the strips, a sheet says nothing about the beams" (seed: u32, plan:
     expect words_of(marks_of(sheet).filter(mark => not mark.groups.has("strip"))) == [
       "The timbers of {puzzle.town}",
       "Cut along the dashed lines. Strips only match if they share at least {plan.min_overlap} rings.",
-      "{puzzle.town}, puzzle no. {seed}-{plan.beams}-{plan.min_overlap} · Sheet {at + 1} of {sheets.size} · Print every sheet at the same size.",
+      "{label_for(puzzle, plan)} · Sheet {at + 1} of {sheets.size} · Print every sheet at the same size.",
     ]
   }
 }
@@ -122,7 +154,7 @@ test "no colour or indent hints at a ring's kind or a beam's place" (seed: u32, 
     expect dashed_line(strip).left == dashed_line(strips[0]).left
   }
 
-  palettes = strips[1..].map(strip => Set.of(strip.map(mark => mark.colour)))
+  palettes = strips[oak_strips(plan)..].map(strip => Set.of(strip.map(mark => mark.colour)))
   expect palettes.all(palette => palette == palettes[0])
 }
 
