@@ -2,9 +2,10 @@
 import cli
 import io
 import time
-import ./forest { BeamCount, MinOverlap, Plan, SampleYear, max_beams }
+import ./forest { BeamCount, MinOverlap, OakRings, Plan, SampleYear, max_beams, max_oak_rings }
 import ./key
 import ./page { Paper }
+import ./pieces { piece_count }
 import ./puzzle { Puzzle, Seed }
 import ./sheets
 import ./solving
@@ -16,6 +17,7 @@ data Options {
   seed: Seed?,               // which puzzle to make (default: a random one)
   beams: BeamCount = 6,      // how many beams to date
   overlap: MinOverlap = 10,  // the fewest rings that two strips share in a match
+  oak: OakRings?,            // how many rings an ancient living oak has (default: a young oak)
   year: SampleYear?,         // the year of the living tree's newest ring (default: last year)
   paper: Paper = :a4,        // the size of the pages
 }
@@ -29,6 +31,7 @@ data Page { name: Text, svg: Text }
 
 const worksheet_name = "worksheet.svg"
 const key_name = "key.svg"
+const max_sheets = sheets.sheet_count(piece_count(max_oak_rings) + max_beams)
 
 fn sheet_name(number: Int) -> Text { "strips-{number}.svg" }
 
@@ -38,7 +41,8 @@ fn pages_of(puzzle: Puzzle, plan: Plan, paper: Paper) -> List<Page> {
     pages.push(Page { name: sheet_name(index + 1), svg })
   }
 
-  remake = "--seed {puzzle.seed} --beams {plan.beams} --overlap {plan.min_overlap} --year {plan.sample_year}"
+  oak = if plan.oak_rings is some(rings) { " --oak {rings}" } else { "" }
+  remake = "--seed {puzzle.seed} --beams {plan.beams} --overlap {plan.min_overlap}{oak} --year {plan.sample_year}"
   pages.push(Page { name: key_name, svg: key.draw(puzzle, paper, remake) })
   pages
 }
@@ -48,7 +52,7 @@ fn save(folder: Path, pages: [Page]) {
   io.make_folders(folder)
   _lock = io.lock("{folder}/")  // Two runs at once would mix their pages.
   for name in [worksheet_name, key_name] { io.remove("{folder}/{name}") }
-  for number in 1..=sheets.sheet_count(max_beams + 1) { io.remove("{folder}/{sheet_name(number)}") }
+  for number in 1..=max_sheets { io.remove("{folder}/{sheet_name(number)}") }
   for page in pages { io.save("{folder}/{page.name}", page.svg) }
 }
 
@@ -62,7 +66,13 @@ fn main() -> u8 {
     else return io.report(2, "timbers: the clock's year is out of range, so give one with --year")
 
   seed = options.seed else Random.below(random_seeds)
-  plan = Plan { beams: options.beams, min_overlap: options.overlap, sample_year }
+  plan = Plan {
+    beams: options.beams,
+    min_overlap: options.overlap,
+    sample_year,
+    oak_rings: options.oak,
+  }
+
   puzzle = Puzzle.invent(seed, plan)
     else return io.report(1, "timbers: found no fair puzzle for seed {seed}, so try another")
 

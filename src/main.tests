@@ -1,7 +1,7 @@
 // These tests run the real main on a simulated machine.
 import server/scenarios { CommandResult, check_concurrent, read_file, run_command }
 import ./printed { Mark, groups, marks_of }
-import ./samples { invented }
+import ./samples { invented, telling_plans }
 
 fn with_tool(scene: fn()) {
   scenarios.run(main, autostart: false, files: [("kept/notes.txt", "mine"), ("file", "")], scene)
@@ -18,6 +18,38 @@ test "saves a puzzle, and says which" with scenarios {
     expect saved("out/strips-1.svg").contains("Ring 0 grew in 2026")
     expect saved("out/strips-1.svg").contains(`width="297mm" height="210mm"`)
     expect saved("out/strips-1.svg").contains("size: A4 landscape")
+  })
+}
+
+test "an ancient oak's pieces take more sheets, and its rings are in the number" with scenarios {
+  (options, listed) = each(
+    (
+      "--seed 1 --oak 300 --year 2026",
+      "Ravengate, puzzle no. 1-6-10-300: worksheet.svg, strips-1.svg, strips-2.svg, strips-3.svg, key.svg",
+    ),
+    (
+      "--seed 7 --oak 400 --beams 12 --overlap 8 --year 1000 --paper letter",
+      "Ravendale, puzzle no. 7-12-8-400: worksheet.svg, strips-1.svg, strips-2.svg, strips-3.svg, strips-4.svg, key.svg",
+    ),
+    (
+      "--seed 7 --year 2026",
+      "Ravendale, puzzle no. 7-6-10: worksheet.svg, strips-1.svg, strips-2.svg, key.svg",
+    ),
+    (
+      "--seed 2 --oak 100 --beams 3 --overlap 20 --year 2026",
+      "Bramblemere, puzzle no. 2-3-20-100: worksheet.svg, strips-1.svg, key.svg",
+    ),
+    (
+      "--seed 2 --oak 101 --beams 3 --overlap 20 --year 2026",
+      "Bramblemere, puzzle no. 2-3-20-101: worksheet.svg, strips-1.svg, strips-2.svg, key.svg",
+    ),
+    (
+      "--seed 42 --oak 400 --beams 2 --overlap 20 --year 9999",
+      "Brambleford, puzzle no. 42-2-20-400: worksheet.svg, strips-1.svg, strips-2.svg, key.svg",
+    ),
+  )
+  with_tool(() => {
+    expect run_command("puzzle {options}") == CommandResult { stdout: "Saved {listed}\n" }
   })
 }
 
@@ -57,8 +89,9 @@ test "the living tree's newest ring is last year's, unless a year is given" with
 }
 
 test "the options on the key make the same puzzle again" with scenarios {
+  oak = each("", " --oak 123")
   with_tool(() => {
-    expect run_command("first --beams 4 --overlap 12").exit_code == 0
+    expect run_command("first --beams 4 --overlap 12{oak}").exit_code == 0
     (_, some(rest)) = saved("first/key.svg").cut_text("To make it again: ") else panic("no options")
     expect run_command("again {rest.cut('<').0}").exit_code == 0
     for name in ["worksheet.svg", "strips-1.svg", "key.svg"] {
@@ -74,7 +107,7 @@ fn label_on(marks: [Mark]) -> Text {
 }
 
 test "an easy and a hard puzzle from one seed have different labels" with scenarios {
-  harder = each("--beams 9", "--overlap 8")
+  harder = each("--beams 9", "--overlap 8", "--oak 100")
   with_tool(() => {
     expect run_command("easy --seed 7").exit_code == 0
     expect run_command("hard --seed 7 {harder}").exit_code == 0
@@ -94,39 +127,41 @@ test "every page and every strip has its puzzle's label" (seed: Seed, plan: Plan
 }
 
 test "a smaller puzzle leaves no sheet of the one before, and other files stay" with scenarios {
+  (larger, last_sheet) = each(("--beams 12", 3), ("--beams 12 --oak 400", 4))
+  smaller = each("--beams 2", "--beams 2 --oak 100")
   with_tool(() => {
-    expect run_command("kept --beams 12").exit_code == 0
-    expect read_file("kept/strips-3.svg") is not none
-    expect run_command("kept --beams 2").exit_code == 0
-    expect read_file("kept/strips-2.svg") is none and read_file("kept/strips-3.svg") is none
+    expect run_command("kept {larger}").exit_code == 0
+    expect read_file("kept/strips-{last_sheet}.svg") is not none
+    expect run_command("kept {smaller}").exit_code == 0
+    for sheet in 2..=4 { expect read_file("kept/strips-{sheet}.svg") is none }
     expect saved("kept/notes.txt") == "mine"
   })
 }
 
 test "a file that's only named like a page stays" with scenarios {
-  others = ["kept/strips-0.svg", "kept/strips-4.svg", "kept/my-key.svg", "kept/old/key.svg"]
+  others = ["kept/strips-0.svg", "kept/strips-5.svg", "kept/my-key.svg", "kept/old/key.svg"]
   scenarios.run(main, autostart: false, files: others.map(path => (path, "mine")), () => {
     expect run_command("kept --beams 12").exit_code == 0
     expect others.all(path => read_file(path) == "mine")
   })
 }
 
-// Returns each of the five pages that a puzzle may have, or none for one that isn't there.
+// Returns each of the six pages that a puzzle may have, or none for one that isn't there.
 fn pages_in(folder: Str) -> List<Text?> {
-  ["worksheet", "strips-1", "strips-2", "strips-3", "key"].map(
+  ["worksheet", "strips-1", "strips-2", "strips-3", "strips-4", "key"].map(
     name => read_file("{folder}/{name}.svg")
   )
 }
 
 fn is_part_of(found: [Text?], whole: [Text?]) -> Bool {
-  List.filled_by(5, i => found[i] is none or found[i] == whole[i]).all(is_same => is_same)
+  List.filled_by(6, i => found[i] is none or found[i] == whole[i]).all(is_same => is_same)
 }
 
 test "a run that's cut short leaves whole pages, all from one puzzle" with scenarios {
   with_tool(() => {
     options = "--seed 2 --beams 2 --overlap 20 --year 2026"
     expect run_command("fresh {options}").exit_code == 0
-    expect run_command("kept --seed 1 --beams 10 --overlap 20 --year 2026").exit_code == 0
+    expect run_command("kept --seed 1 --beams 10 --overlap 20 --oak 300 --year 2026").exit_code == 0
     earlier = pages_in("kept")
     later = pages_in("fresh")
 
@@ -149,13 +184,18 @@ test "a number that's out of range is refused, and nothing is saved" with scenar
     "--beams 13",
     "--overlap 7",
     "--overlap 21",
+    "--oak 99",
+    "--oak 401",
+    "--oak old",
     "--year 999",
     "--year 10000",
     "--seed=-1",
     "--paper a3",
   )
   with_tool(() => {
-    expect run_command("out {option}").exit_code == 2
+    refusal = run_command("out {option}")
+    expect refusal.exit_code == 2 and refusal.stdout == ""
+    expect refusal.stderr.contains(option.replace("=", " ").cut(' ').0)
     expect read_file("out/strips-1.svg") is none
   })
 }
@@ -205,6 +245,22 @@ test "no bar or word is painted over" (seed: Seed, plan: Plan) {
       if mark.shape == :text or mark.groups.has("rings") {
         expect solid[at + 1..].filter(later => later.overlaps(mark)) == []
       }
+    }
+  }
+}
+
+test "the longest seed's words stay apart, on their strips and out of the margins" {
+  plan = each(telling_plans)
+  for page in pages_of(invented(Int.max_value(), plan), plan, :letter) {
+    marks = marks_of(page.svg).map(mark => mark.inked())
+    words = marks.filter(mark => mark.shape == :text)
+    for at, mark in words {
+      expect 100.0 <= mark.left and mark.right <= 2794.0 - 100.0
+      expect words[at + 1..].filter(later => later.overlaps(mark)) == []
+    }
+
+    for strip in groups(marks, "strip") {
+      expect strip.all(mark => mark.is_inside(strip[strip.size - 1]))  // The last is the cut.
     }
   }
 }
