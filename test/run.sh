@@ -23,6 +23,10 @@ expect_text out 'puzzle no. 5-12-8'
 expect_exit 0 "$PROGRAM" again/deeper --seed 5 --beams 12 --overlap 8 --year 2026
 diff -r first again/deeper
 
+# These are the pages as they were before there was an --oak.
+cat first/*.svg | cksum > sum
+expect_text sum '457302362 301366'
+
 expect_exit 0 timeout 10 "$PROGRAM" largest --seed 9223372036854775807 --beams 12 --overlap 8 --oak 400 --year 1000
 expect_text out 'strips-4.svg'
 

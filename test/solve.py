@@ -1,7 +1,10 @@
 #!/usr/bin/env python3
 """Solves the built program's puzzles from their printed pages alone, as a child would, and checks
-the answers against the key. It shares no code with the program, and tries every plan."""
+the answers against the key. It shares no code with the program, and tries every number of
+beams with every overlap, with and without an ancient oak."""
 import itertools
+import math
+import operator
 import os
 import re
 import subprocess
@@ -10,6 +13,7 @@ from pathlib import Path
 
 SVG = "{http://www.w3.org/2000/svg}"
 NARROW, MIDDLING, WIDE = range(3)
+OAK = "The living oak"
 
 
 def groups(element, name):
@@ -25,16 +29,21 @@ def heights(element):
     return [int(bar.get("height")) for bar in rings]
 
 
+def numbers_on(strip):
+    [numbers] = groups(strip, "numbers")
+    return [int(number.text) for number in numbers]
+
+
 def name_of(element):
-    return re.search(r"The living oak|Beam \w: the [A-Za-z' ]+", words(element))[0]
+    return re.search(r"The living oak(, piece \d of \d)?|Beam \w: the [A-Za-z' ]+", words(element))[0]
 
 
 def check_slots(strip):
-    """Each bar stands alone in a 4.5 mm slot, above its number, and they count down to 0."""
+    """Each bar stands alone in a 4.5 mm slot, above its number, and they count down by ones."""
     [bars], [numbers], [slots] = (groups(strip, name) for name in ["rings", "numbers", "slots"])
     edges = sorted({int(line.get("x1")) for line in slots})
     assert edges == [45 * ring for ring in range(len(bars) + 1)]
-    assert [int(number.text) for number in numbers] == list(reversed(range(len(bars))))
+    assert [number - numbers_on(strip)[-1] for number in numbers_on(strip)] == list(reversed(range(len(bars))))
     for left, right, bar, number in zip(edges, edges[1:], bars, numbers):
         assert (int(bar.get("x")), int(bar.get("width"))) == (left + 6, 33)
         assert int(bar.get("y")) + int(bar.get("height")) == 0
@@ -52,28 +61,59 @@ def matches(upper, lower, min_overlap):
     """Returns each shift at which the strips match, and checks that all the others are plainly wrong."""
     found = []
     for shift in range(-len(lower), len(upper)):
-        pairs = list(zip(upper[max(shift, 0):], lower[max(-shift, 0):]))
-        if len(pairs) < min_overlap:
+        above, below = upper[max(shift, 0):], lower[max(-shift, 0):]
+        shared = min(len(above), len(below))
+        if shared < min_overlap:
             continue
-        differing = [{above, below} for above, below in pairs if above != below]
-        if differing:
-            assert len(differing) >= 3 and {NARROW, WIDE} in differing
+        differences = sum(map(operator.ne, above, below))
+        if differences:
+            assert differences >= 3 and ((NARROW, WIDE) in zip(above, below) or (WIDE, NARROW) in zip(above, below))
         else:
-            found.append((shift, len(pairs)))
+            found.append((shift, shared))
     return found
 
 
-def check_puzzle(folder, beams):
+def taped(pieces):
+    """Follows the tabs from the bark, and returns the pieces as they then lie, from left to right."""
+    [piece] = [piece for piece in pieces.values() if "BARK" in words(piece)]
+    row = [piece]
+    while "OLDEST RING" not in words(row[0]):
+        under = re.search(r"UNDER PIECE (\d)", words(row[0]))[1]
+        row.insert(0, pieces[f"{OAK}, piece {under} of {len(pieces)}"])
+    assert len(row) == len(pieces)
+    return row
+
+
+def check_loose_pieces(row, rings, first_beam, min_overlap):
+    """Whichever of the pieces are taped so far, they fit nothing but the first beam, at the oldest end."""
+    loose = [kinds(heights(piece)) for piece in row]
+    assert sum(loose, []) == rings[OAK]
+    for one, other in itertools.combinations(loose, 2):
+        assert not matches(one, other, min_overlap)
+    true_place = matches(rings[OAK], rings[first_beam], min_overlap)
+    for start, end in itertools.combinations(range(len(row) + 1), 2):
+        for beam in rings.keys() - {OAK}:
+            expected = true_place if (start, beam) == (0, first_beam) else []
+            assert matches(sum(loose[start:end], []), rings[beam], min_overlap) == expected
+
+
+def check_puzzle(folder, beams, oak_rings):
     worksheet = ElementTree.parse(folder / "worksheet.svg").getroot()
     min_overlap = int(re.search(r"at least (\d+) rings", words(worksheet))[1])
     cutouts = [strip for path in folder.glob("strips-*.svg")
                for strip in groups(ElementTree.parse(path).getroot(), "strip")]
     strips = {name_of(strip): strip for strip in cutouts}
-    assert len(strips) == len(cutouts) == beams + 1
+    assert len(strips) == len(cutouts) == beams + (math.ceil(oak_rings / 50) if oak_rings else 1)
     for strip in cutouts:
         check_slots(strip)
 
-    rings = {name: kinds(heights(strip)) for name, strip in strips.items()}
+    oak = taped({name: strip for name, strip in strips.items() if name.startswith(OAK)})
+    rows = {OAK: oak} | {name: [strip] for name, strip in strips.items() if name.startswith("Beam")}
+    bars = {name: sum(map(heights, row), []) for name, row in rows.items()}
+    numbers = {name: sum(map(numbers_on, row), []) for name, row in rows.items()}
+    assert all(numbers[name] == list(reversed(range(len(bars[name])))) for name in rows)
+
+    rings = {name: kinds(bars[name]) for name in rows}
     joins = [(upper, lower, shift, shared) for upper, lower in itertools.permutations(rings, 2)
              for shift, shared in matches(rings[upper], rings[lower], min_overlap) if shift <= 0]
     assert len(joins) == beams
@@ -81,27 +121,34 @@ def check_puzzle(folder, beams):
     key = ElementTree.parse(folder / "key.svg").getroot()
     answers = {name_of(link): link for link in groups(key, "link")}
     assert {name: heights(link) for name, link in answers.items()} == {
-        name: heights(strip) for name, strip in strips.items()}
+        name: heights(row[0]) for name, row in rows.items()}
 
-    latest = "The living oak"
-    years = {latest: int(re.search(r"Ring 0 grew in (\d+)", words(strips[latest]))[1])}
+    latest = OAK
+    years = {latest: int(re.search(r"Ring 0 grew in (\d+)", words(oak[-1]))[1])}
     for _ in range(beams):
         [(beam, shift, shared)] = [join[1:] for join in joins if join[0] == latest]
-        ring_above = int(groups(strips[latest], "numbers")[0][shift + len(rings[beam]) - 1].text)
+        ring_above = numbers[latest][shift + len(rings[beam]) - 1]
         years[beam] = years[latest] - ring_above
-        upper = "the oak" if latest == "The living oak" else "beam " + latest[5]
+        upper = "the oak" if latest == OAK else "beam " + latest[5]
         assert words(answers[beam]).split("\n") == [
             f"{beam}, felled {years[beam]}",
             f"Under ring {ring_above} of {upper}: {years[latest]} − {ring_above} = {years[beam]}",
             f"{len(rings[beam])} rings from {years[beam] - len(rings[beam]) + 1}, with an overlap of {shared}",
         ]
         latest = beam
-    assert years.keys() == strips.keys()
+    assert years.keys() == rows.keys()
 
     first, last = latest, list(years)[1]
     assert (f"began in {years[first]} with {first[8:]}. Its last building was {last[8:]}, "
             f"{years[last] - years[first]} years later.") in words(key)
-    check_timeline(key, answers, years)
+    undrawn = numbers_on(oak[0])[-1]
+    check_timeline(key, answers, years | {OAK: years[OAK] - undrawn})
+
+    if oak_rings:
+        assert len(rings[OAK]) == oak_rings
+        assert f"went up {years[OAK] - years[last]} years before the oak's ring 0." in words(key)
+        assert f" {undrawn} more rings follow, up to {years[OAK]}" in words(answers[OAK])
+        check_loose_pieces(oak, rings, last, min_overlap)
 
 
 def check_timeline(key, answers, last_years):
@@ -116,8 +163,18 @@ def check_timeline(key, answers, last_years):
                 assert abs(middle - marks[last_years[name] - age]) < scale * 45 / 2
 
 
-for seed, (beams, overlap) in enumerate(itertools.product(range(2, 13), range(8, 21))):
-    options = f"--seed {seed} --beams {beams} --overlap {overlap} --year {[1000, 2026, 9999][seed % 3]}"
+def check_options(options, beams, oak_rings):
+    if oak_rings:
+        options += f" --oak {oak_rings}"
     print(options, flush=True)
     subprocess.run([os.environ["PROGRAM"], "puzzle", *options.split()], check=True, stdout=subprocess.DEVNULL)
-    check_puzzle(Path("puzzle"), beams)
+    check_puzzle(Path("puzzle"), beams, oak_rings)
+
+
+for seed, (beams, overlap) in enumerate(itertools.product(range(2, 13), range(8, 21))):
+    options = f"--seed {seed} --beams {beams} --overlap {overlap} --year {[1000, 2026, 9999][seed % 3]}"
+    check_options(options, beams, None)
+    check_options(options, beams, 100 + seed * 37 % 301)
+
+for oak_rings, overlap in itertools.product([100, 101, 351, 400], [8, 20]):
+    check_options(f"--seed 1 --beams 12 --overlap {overlap} --year 1000", 12, oak_rings)
