@@ -135,7 +135,7 @@ pub fn shared_years(one: Tree, other: Tree) -> Int {
 // Returns a chain if the trees make a fair puzzle, and none if they don't.
 pub fn Chain.checked(take trees: List<Tree>, min_overlap: Int) -> Chain? {
   require trees.size > 0 and min_overlap > 0
-  claim if are_all_honest(with_loose_pieces(old trees), min_overlap)
+  claim if are_all_honest((old trees) + pieces_of((old trees)[0]), min_overlap)
       and are_all_joined(old trees, min_overlap) {
     result is not none
   }

@@ -86,6 +86,12 @@ fn cutouts(puzzle: Puzzle) -> List<Cutout> {
   claim if puzzle.chain.pieces.is_empty() { result[0].strip == puzzle.chain.trees[0].strip }
   claim every i, piece in puzzle.chain.pieces { result[i].strip == piece.strip }
 
+  // Ring numbers start from 0 at the bark, and run on from each piece to the next.
+  claim result[0].newest_ring == 0
+  claim every i in 1..puzzle.chain.pieces.size {
+    result[i].newest_ring == result[i - 1].newest_ring + result[i - 1].strip.widths.size
+  }
+
   // The beams keep the order of their letters, and each has its own tree's rings.
   claim every i, beam in puzzle.beams {
     result[oak_strips + i].title == beam.title()
