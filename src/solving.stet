@@ -104,7 +104,5 @@ pub proof fn taping_changes_no_kind(chain: Chain, piece: Int, ring: Int) {
   spec start = chain.pieces[piece].first_year - chain.trees[0].first_year
   claim chain.pieces[piece].strip.kinds[ring] == chain.trees[0].strip.kinds[start + ring]
 
-  spec all = chain.trees + chain.pieces
-  prove all[0] == chain.trees[0] and all[chain.trees.size + piece] == chain.pieces[piece]
   prove all_rings_match(chain.trees[0].strip, chain.pieces[piece].strip, start)
 }
