@@ -49,6 +49,11 @@ const max_replaced_years = 3
 // The hardest plan, with 12 beams, an overlap of 8 and the oldest oak, takes several hundred.
 const max_replacements = 20_000
 
+// Loose pieces have many more ends to tell apart, and about one such search in 300 reaches a dead
+// end, where any change makes things worse. So with an ancient oak, it starts again after this
+// many.
+const replacements_before_restart = 1000
+
 // What's fixed about a tree, whatever the weather. It has a quirk for each of its rings.
 data Sample { first_year: Year, rate: Int, quirks: List<Int> }
 
@@ -87,9 +92,14 @@ pub fn grow_chain(edit rng: Rng, plan: Plan) -> Chain? {
   }
 
   samples = cut_samples(edit rng, plan)
-  var weather = Weather.invent(edit rng, samples[plan.beams].first_year, plan.sample_year)
-  replace_misleading_stretches(edit rng, edit weather, samples, plan.min_overlap)
-  Chain.checked(grow(samples, weather), plan.min_overlap)
+  replacements = if plan.oak_rings is none { max_replacements } else { replacements_before_restart }
+  for _ in 0..max_replacements / replacements {
+    var weather = Weather.invent(edit rng, samples[plan.beams].first_year, plan.sample_year)
+    replace_misleading_stretches(edit rng, edit weather, samples, plan.min_overlap, replacements)
+    if Chain.checked(grow(samples, weather), plan.min_overlap) is some(chain) { return chain }
+  }
+
+  none
 }
 
 // Returns the living tree's sample, and then each beam's, from the youngest to the oldest.
@@ -165,9 +175,10 @@ fn replace_misleading_stretches(
   edit weather: Weather,
   samples: [Sample],
   min_overlap: MinOverlap,
+  replacements: Int,
 ) {
   var misleading = misleading_alignments(with_loose_pieces(grow(samples, weather)), min_overlap)
-  for _ in 0..max_replacements {
+  for _ in 0..replacements {
     target = rng.choice(misleading) else return
     proposed = with_stretch_replaced(edit rng, weather, target)
     remaining = misleading_alignments(with_loose_pieces(grow(samples, proposed)), min_overlap)

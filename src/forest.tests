@@ -1,4 +1,5 @@
 import random
+import ./samples { invented }
 
 fn chain_for(seed: Int, plan: Plan) -> Chain {
   var rng = random.new(seed)
@@ -23,6 +24,11 @@ test "every plan gets a chain of the size that it asks for" (seed: u32, plan: Pl
 test "the hardest plan gets a chain" {
   plan = Plan { beams: 12, min_overlap: 8, sample_year: 1000, oak_rings: each(none, 351, 400) }
   expect chain_for(each(0..5), plan).trees.size == 13
+}
+
+test "an ancient oak gets a chain even if the first weather is a dead end" {
+  plan = Plan { beams: 12, min_overlap: 8, sample_year: 1000, oak_rings: 352 }
+  expect invented(398, plan).chain.pieces.size == 8
 }
 
 test "with an oak of 300 rings, the last building is 283 to 290 years old" (seed: u32) {
@@ -119,7 +125,7 @@ test "the first weather nearly always misleads, until stretches of it are replac
     samples = cut_samples(edit rng, usual)
     var weather = Weather.invent(edit rng, samples[6].first_year, 2026)
     if not misleading_alignments(grow(samples, weather), 10).is_empty() { misled += 1 }
-    replace_misleading_stretches(edit rng, edit weather, samples, 10)
+    replace_misleading_stretches(edit rng, edit weather, samples, 10, max_replacements)
     expect misleading_alignments(grow(samples, weather), 10).is_empty()
   }
 
