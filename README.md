@@ -4,27 +4,33 @@ Makes tree-ring puzzles for an archaeology workshop. Children cut out paper stri
 and some buried beams, slide them together by their wide and narrow rings, and date a lost town.
 
     stet build
-    tmp/main puzzle
+    tmp/main puzzle --oak 300
+    tmp/main shorter
     tmp/main harder --seed 7 --beams 9 --overlap 8 --year 2026 --paper letter
+
+With `--oak 300`, the living oak reaches back three centuries, and the town's last building is 283 to
+290 years old. The oak comes in pieces of at most 50 rings, which the children first tape together by
+their tabs. Those six make a strip about 1.4 m long.
 
 The folder gets these pages, in place of any earlier puzzle's. Open them in a browser to print them.
 
 | File | For | What's on it |
 |-|-|-|
 | worksheet.svg | the children | the story, instructions, an example and a table for answers |
-| strips-1.svg, … | the children | the strips to cut out, five to a sheet. Print them all at the same scale |
-| key.svg | the teacher | the whole chain, each felling year, and the options that make this puzzle again |
+| strips-1.svg, … | the children | the strips to cut out, five to a sheet, on up to four sheets. Print them all at the same scale |
+| key.svg | the teacher | the whole chain, each felling year, and the options that make this puzzle again. Of an ancient oak, it draws only the oldest piece |
 
 | Option | Default | Meaning |
 |-|-|-|
 | `--seed N` | random | which puzzle to make |
 | `--beams N` | 6 | how many beams to date, from 2 to 12. Six make a chain about a metre long |
 | `--overlap N` | 10 | the fewest rings that two strips share in a match, from 8 to 20 |
+| `--oak N` | a young oak | how many rings an ancient living oak has, from 100 to 400. Without it, the oak is one strip |
 | `--year N` | last year | when the living oak's newest ring grew, from 1000 to 9999 |
 | `--paper NAME` | a4 | a4 or letter |
 
 Every page and strip has the puzzle's number, so that two sets can be sorted out. No. 7-9-8 was made
-with `--seed 7 --beams 9 --overlap 8`.
+with `--seed 7 --beams 9 --overlap 8`, and no. 7-9-8-300 with `--oak 300` as well.
 
 It exits with 2 for a wrong option, and with 1 if it can't make or save the puzzle.
 
@@ -32,7 +38,8 @@ It exits with 2 for a wrong option, and with 1 if it can't make or save the puzz
 
 **Checked on every run.** The program invents the weather, tests every alignment of every two strips,
 and replaces the years that mislead. It draws nothing until the result passes a final check, and it's
-proved that a chain passes if, and only if, it has these properties (src/chain.stet):
+proved that a chain passes if, and only if, it has these properties (src/chain.stet). An ancient oak
+counts as a strip when it's taped, and so does each of its loose pieces.
 - Every wrong alignment that's as long as the minimum overlap differs in at least three rings, and
   sets a wide ring against a narrow one.
 - Rings of the same year are of the same kind on every strip: wide, middling or narrow.
@@ -43,35 +50,45 @@ proved that a chain passes if, and only if, it has these properties (src/chain.s
 - A ring's kind follows from its width and its own strip's widest ring, as NOTES.md says.
 - A child who starts from the living oak, and only makes joins that are long enough and have no wide
   ring against a narrow one, puts every beam at its true years, in whatever order (src/solving.stet).
+- End to end, an ancient oak's pieces have each of its rings once, in its own year. They're the fewest
+  of at most 50 rings, and their lengths differ by one at most, longer ones first (src/pieces.stet).
+- That same child can't put a beam at the wrong years under a loose piece, or fit one piece under
+  another. A ring is the same kind on its piece as on the whole oak (src/solving.stet).
 - The number of the ring above a beam's bark, taken from the year of the next younger tree's ring 0,
   is the beam's felling year.
-- The puzzle has the plan's number of beams, minimum overlap and year. Each strip has 44 to 54 rings,
-  and neighbours overlap by at most 7 more than the minimum (src/forest.stet).
+- The puzzle has the plan's number of beams, minimum overlap and year. An ancient oak has exactly the
+  rings that were asked for, and any other tree 44 to 54. Neighbours overlap by at most 7 more than the
+  minimum (src/forest.stet).
 - No two trees are given the same rate, and the step that grows a tree's rings uses its own rate.
 - Each buried tree is exactly one beam. With three or more, their letters don't run along the chain
   in either direction (src/puzzle.stet).
-- The strips are handed to the drawing in the order of their letters, each with its own tree's rings.
-  The sizes set for five of the longest strips add up to no more than a sheet of either paper, less
-  its 10 mm margins (src/sheets.stet, src/page.stet).
+- The drawing is handed the oak or its pieces in order, and then the beams in the order of their
+  letters, each with its own rings. The pieces' ring numbers start at 0 and run on. The sizes set for
+  five of the longest strips add up to no more than a sheet of either paper, less its 10 mm margins
+  (src/sheets.stet, src/page.stet).
 
 The proofs stop at the rings and their years. None is about the SVG, the options or the saved files,
 and none says that a run finishes or can't panic.
 
 **Only tested:**
-- That the search finds a puzzle, and that the default one spans two centuries.
+- That the search finds a puzzle, and that the default one spans two centuries. In 5,000 runs of the
+  hardest plans with an ancient oak, the slowest took 1.5 s.
 - That overlaps vary, that the finished strips show their different rates, that wet years give wide
   rings, that no ring is a close call between two kinds, and that no weather lasts over three years.
 - Everything on the pages. The tests read each SVG back as marks on paper (src/printed.tests):
   - Each bar is as tall as its ring calls for, in its own slot and over its own number. Every strip
     is whole on its sheet, and no bar or word is painted over.
+  - Taped by their tabs, the pieces are one oak, with equal slots across every join. No words collide
+    or leave a piece, even the shortest with the longest seed.
   - The children's pages have no beam's years, and no clue to the chain in their order, words or
     colours. Sorting three beams by building, length or tallest bar is no better than a guess.
   - Nothing is in the margins. Every page and strip has its puzzle's number, and puzzles with
     different rings have different numbers.
   - The worksheet's example fits in only one place, and comes out right by its own instructions.
   - The key's legend, shading and year lines agree with its bars.
-- For each number of beams and each overlap, test/solve.py solves a puzzle from its SVG files alone,
-  and compares its answers with the key.
+- For each number of beams and each overlap, with and without an ancient oak, test/solve.py solves a
+  puzzle from its SVG files alone, and compares its answers with the key. It also checks that no beam
+  fits in a wrong place on an oak that's only partly taped.
 - That saving leaves whole pages from one puzzle, despite a crash, a failing disk or a second run.
 
 The tests only estimate how wide words are, since that depends on the font. Nothing has been tried on
