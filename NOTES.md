@@ -21,6 +21,7 @@ None.
 9. **I can't be misled before I've taped the oak.** No beam fits in a wrong place on a loose piece or
    on the taped oak, and no piece fits under another. A ring is of the same kind on its piece as on
    the whole oak.
+10. **With `--rings N`, every beam that I cut out has exactly N rings.**
 
 ## Other rules
 - An alignment meets the minimum overlap if the strips share at least that many rings, and every shared
@@ -28,11 +29,14 @@ None.
 - A ring is judged against the widest ring on its own strip: wide from four fifths of it, narrow up to
   two fifths, and middling in between.
 - A plan may span under two centuries, for a short lesson. The defaults always span two or more.
-- A beam has 44 to 54 rings, and so has the oak without `--oak`. Each ring is in a 4.5 mm slot, and
-  they're numbered back from the bark, from 0.
+- A beam has 44 to 54 rings, or exactly those of `--rings`, and so has the oak without `--oak`. Each
+  ring is in a 4.5 mm slot, and they're numbered back from the bark, from 0.
 - Every beam still has its bark, so its last ring is its felling year. Its building dates from that year.
 - Neighbours in the chain overlap by the minimum, or by up to 7 rings more. It's picked at random for
   each join, so that counting can't find them.
+- A beam fits under only one strip, so two that aren't neighbours share fewer rings than the minimum.
+  To keep that so when `--rings` is less than 15 above `--overlap`, the extra overlap is at most half
+  of (rings − overlap − 1). With 25 rings and an overlap of 20, neighbours share 20 to 22.
 - The sheets have the living tree or its pieces first, and then the beams in the order of their letters.
   Every strip is whole on one sheet.
 - An ancient oak is cut into the fewest pieces of at most 50 rings. Their lengths differ by one at most,
@@ -41,7 +45,11 @@ None.
   from piece to piece, and those with three digits are set narrower, to stay inside their slots.
 - Where two pieces meet, the older is cut at a slot's edge. The younger has a grey tab on its left,
   which goes under the older and names it.
-- No words collide or leave their strip. A short piece's top line is set smaller if it needs to be.
+- No words collide or leave their strip. Without `--rings`, a short piece's top line is set smaller if
+  it needs to be. With it, any strip that's too short for one line has the puzzle's number above its
+  title, in type of at least 2.5 mm. The year or its blank keeps its size, with nothing above the blank.
+- With `--rings N`, the puzzle's number ends in `-r` and N, after any ancient oak's rings.
+- The key marks every fifth year if it draws fewer than 50.
 - With an ancient oak, the worksheet has the children tape it first and start at its oldest end. It
   asks how many years before the oak's ring 0 the last building went up, and the key answers.
 - The key draws only an ancient oak's oldest piece, ending in a break, and says how many rings follow,
