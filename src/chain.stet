@@ -41,8 +41,8 @@ spec fn are_all_honest(trees: [Tree], min_overlap: Int) -> Bool {
 }
 
 // The first tree is the living one. Each of the others is a beam, which was felled before the tree
-// ahead of it, and shares at least `min_overlap` years with it. If the living tree is ancient, it's
-// printed as `pieces`, which a child may use loose or taped together.
+// ahead of it, and shares at least `min_overlap` years with it, but with no younger one. If the
+// living tree is ancient, it's printed as `pieces`, which a child may use loose or taped together.
 pub type Chain {
   pub readonly trees: List<Tree>,
   pub readonly pieces: List<Tree>,
@@ -51,6 +51,7 @@ pub type Chain {
   claim @trees.size > 0 and @min_overlap > 0
   claim are_all_honest(@trees + @pieces, @min_overlap)
   claim are_all_joined(@trees, @min_overlap)
+  claim only_neighbours_meet(@trees, @min_overlap)
   claim if @trees[0].strip.widths.size < 100 {
     @pieces.is_empty()
   } else {
@@ -64,6 +65,16 @@ spec fn are_all_joined(trees: [Tree], min_overlap: Int) -> Bool {
 spec fn is_joined(younger: Tree, older: Tree, min_overlap: Int) -> Bool {
   overlap(younger.strip, older.strip, older.first_year - younger.first_year) >= min_overlap
     and older.first_year + older.strip.kinds.size < younger.first_year + younger.strip.kinds.size
+}
+
+// Otherwise a beam would fit under two strips, and the key only names one.
+spec fn only_neighbours_meet(trees: [Tree], min_overlap: Int) -> Bool {
+  every j in 2..trees.size {
+    every i in 0..j - 1 {
+      overlap(trees[i].strip, trees[j].strip, trees[j].first_year - trees[i].first_year)
+        < min_overlap
+    }
+  }
 }
 
 // An alignment that would mislead a child, given as the years of the rings that it lays together.
@@ -136,7 +147,8 @@ pub fn shared_years(one: Tree, other: Tree) -> Int {
 pub fn Chain.checked(take trees: List<Tree>, min_overlap: Int) -> Chain? {
   require trees.size > 0 and min_overlap > 0
   claim if are_all_honest((old trees) + pieces_of((old trees)[0]), min_overlap)
-      and are_all_joined(old trees, min_overlap) {
+      and are_all_joined(old trees, min_overlap)
+      and only_neighbours_meet(old trees, min_overlap) {
     result is not none
   }
 
@@ -149,6 +161,7 @@ pub fn Chain.checked(take trees: List<Tree>, min_overlap: Int) -> Chain? {
   for i in 1..trees.size {
     if shared_years(trees[i - 1], trees[i]) < min_overlap { return none }
     if trees[i].last_year() >= trees[i - 1].last_year() { return none }
+    if trees[..i - 1].any(younger => shared_years(younger, trees[i]) >= min_overlap) { return none }
   }
 
   if not misleading_alignments(with_loose_pieces(trees), min_overlap).is_empty() { return none }

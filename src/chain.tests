@@ -45,6 +45,15 @@ test "a beam has to reach the tree ahead of it, and be felled earlier" {
   expect Chain.checked([living(), living()], 6) is none
 }
 
+test "a beam that fits under two strips is refused, though both give its true years" {
+  trees = [tree(2000, "Wm.W.W"), tree(1999, "WWm.W."), tree(1998, "WWWm.W")]
+  expect Chain.checked(trees, 5) is not none
+
+  // The last beam shares four years with the living tree.
+  expect misleading_alignments(trees, 4) == []
+  expect Chain.checked(trees, 4) is none
+}
+
 fn ancient(older: Str, younger: Str, buried: Str) -> List<Tree> {
   [tree(1900, older + younger), tree(1910 - buried.size, buried)]
 }
