@@ -28,8 +28,10 @@ pub table Style | size: Int | weight: Str | colour: Str {
   heading       | 44        | "bold"      | ink
   label         | 36        | "bold"      | ink
   body          | 36        | "normal"    | ink
+  tight_label   | 32        | "bold"      | ink
   small_label   | 27        | "bold"      | ink
   small         | 27        | "normal"    | faint_ink
+  tight_small   | 25        | "normal"    | faint_ink
 }
 
 pub type Anchor = start | middle | end

@@ -20,6 +20,10 @@ const top_line_baseline = 54
 const baseline = title_band + tallest_bar + 8
 const strip_height = baseline + 46
 
+// Two lines of words take all the room above the bars, so the slots' lines keep further back.
+const upper_line_baseline = 30
+const lower_line_baseline = 65
+
 // The ends are wider than a slot, so that neither can be taken for a ring.
 const end_width = 70
 
@@ -39,6 +43,9 @@ const bark_colour = "#4a3524"
 // How a strip ends on its left and on its right. A tab goes under the piece with that number.
 type OldEnd = oldest_ring | tab(under: Int)
 type YoungEnd = bark | cut
+
+// What a strip does with words that are too long for it: shrinks them, or takes a second line.
+type Wording = one_line | up_to_two_lines
 
 // All that's printed on one strip. It has no Tree, so that a beam's years can't be drawn.
 data Cutout {
@@ -67,7 +74,7 @@ pub fn draw(puzzle: Puzzle, paper: Paper) -> List<Text> {
         moved(
           0,
           first_strip_top + row * (strip_height + strip_gap),
-          draw_cutout(cutout, puzzle.label()),
+          draw_cutout(cutout, puzzle.label(), :one_line),
         )
       )
     }
@@ -123,7 +130,7 @@ fn oak_cutouts(oak: Tree, pieces: [Tree]) -> List<Cutout> {
   })
 }
 
-fn draw_cutout(cutout: Cutout, label: Str) -> Html {
+fn draw_cutout(cutout: Cutout, label: Str, wording: Wording) -> Html {
   left = match cutout.old_end {
     :oldest_ring => end_width
     :tab(_) => tab_width
@@ -135,11 +142,15 @@ fn draw_cutout(cutout: Cutout, label: Str) -> Html {
     :cut => right
   }
 
+  has_two_lines =
+    wording == :up_to_two_lines and room_for_line(cutout, label) > room_between(left, right)
   var parts: List<Html> = [
-    moved(left, 0, slots(cutout.strip)),
+    moved(left, 0, slots(cutout.strip, has_two_lines)),
     moved(left, baseline, bars(cutout.strip, _ => cutout.colour)),
     moved(left, baseline, ring_numbers(cutout.strip, cutout.newest_ring)),
-    if cutout.is_whole() {
+    if has_two_lines {
+      two_top_lines(cutout, label, left, right)
+    } else if wording == :one_line and cutout.is_whole() {
       top_line(cutout, label, left, right)
     } else {
       fitted_top_line(cutout, label, left, right)
@@ -178,10 +189,10 @@ fn top_line(cutout: Cutout, label: Str, left: Int, right: Int) -> Html {
 // A piece has more words than a whole strip, and may be much shorter. So they're spaced by their
 // lengths, kept back from its joins, and made smaller if they still need more room.
 fn fitted_top_line(cutout: Cutout, label: Str, left: Int, right: Int) -> Html {
-  room = right - left - 2 * join_clearance
+  room = room_between(left, right)
   title_length = room_for(cutout.title, :label)
   date_length = room_for(cutout.date_line, :label)
-  length = max(room, title_length + room_for(label, :small) + date_length)
+  length = max(room, room_for_line(cutout, label))
   words = Html.join([
     text(0, 0, :label, cutout.title),
     text((title_length + length - date_length) / 2, -2, :small, label, :middle),
@@ -194,6 +205,21 @@ fn fitted_top_line(cutout: Cutout, label: Str, left: Int, right: Int) -> Html {
     {words}</g>
 
     """
+}
+
+// Even the longest label ends before the shortest strip's blank, so a child can write above that.
+fn two_top_lines(cutout: Cutout, label: Str, left: Int, right: Int) -> Html {
+  Html.join([
+    text(left + join_clearance, lower_line_baseline, :tight_label, cutout.title),
+    text(left + join_clearance, upper_line_baseline, :tight_small, label),
+    text(right - join_clearance, lower_line_baseline, :label, cutout.date_line, :end),
+  ])
+}
+
+fn room_between(left: Int, right: Int) -> Int { right - left - 2 * join_clearance }
+
+fn room_for_line(cutout: Cutout, label: Str) -> Int {
+  room_for(cutout.title, :label) + room_for(label, :small) + room_for(cutout.date_line, :label)
 }
 
 // This leaves a gap after the words, even in a wide font.
@@ -212,11 +238,12 @@ fn tab(under: Int) -> Html {
 }
 
 // The lines between the slots reach both edges, where they meet the next strip's.
-fn slots(strip: Strip) -> Html {
+fn slots(strip: Strip, has_two_lines: Bool) -> Html {
+  (gap_top, gap_bottom) = if has_two_lines { (8, baseline - tallest_bar) } else { (16, title_band) }
   var parts = List<Html>()
   for edge in 0..=strip.size() {
-    parts.push(line(edge * slot, 0, edge * slot, 16, page.faint_ink))
-    parts.push(line(edge * slot, title_band, edge * slot, strip_height))
+    parts.push(line(edge * slot, 0, edge * slot, gap_top, page.faint_ink))
+    parts.push(line(edge * slot, gap_bottom, edge * slot, strip_height))
   }
 
   "<g class='slots'>\n{parts}</g>\n"

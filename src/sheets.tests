@@ -164,7 +164,8 @@ fn oak_with(rings: Size) -> Tree {
 
 // Returns each piece's marks, measured from its own top left corner.
 fn printed_pieces(oak: Tree, label: Str = "Fernwick") -> List<List<Mark>> {
-  oak_cutouts(oak, pieces_of(oak)).map(cutout => marks_of(draw_cutout(cutout, label).xml()))
+  oak_cutouts(oak, pieces_of(oak))
+    .map(cutout => marks_of(draw_cutout(cutout, label, :one_line).xml()))
 }
 
 // The limits, the shortest pieces, and uneven ones.
@@ -248,4 +249,58 @@ test "no words collide or leave a piece, even with the longest label" {
       expect mark.shape != :text or mark.font_size >= 19.0
     }
   }
+}
+
+// Returns a beam and a living oak with this many rings, or an ancient oak's pieces. They have the
+// longest titles, and the tallest bars all the way along.
+fn crowded_cutouts(rings: Size) -> List<Cutout> {
+  tree = Tree { first_year: 2027 - rings, strip: Strip(List.filled(rings, 200)) }
+  var crowded = oak_cutouts(tree, pieces_of(tree))
+  if crowded.size == 1 {
+    crowded.push(Cutout {
+      title: "Beam H: the Weaver's Loft",
+      date_line: "Felled in __________",
+      strip: tree.strip,
+      colour: wood_colour,
+    })
+  }
+
+  crowded
+}
+
+test "with up to two lines, even the shortest strip's words are readable and clear of all else" {
+  label = each(
+    "Fernwick, puzzle no. 1-2-8-r25",
+    "Bramblehaven, puzzle no. {Int.max_value()}-12-20-400-r25",
+  )
+  for cutout in crowded_cutouts(each(List.filled_by(30, i => 25 + i) + [101, 151, 400])) {
+    marks = marks_of(draw_cutout(cutout, label, :up_to_two_lines).xml()).map(mark => mark.inked())
+    cut = dashed_line(marks)
+    expect cut.height() == 320.0
+    for (words, size) in [(cutout.title, 32.0), (label, 25.0), (cutout.date_line, 36.0)] {
+      found = text_starting(marks, words)
+      with_tails = Mark { ..found, bottom: found.bottom + 0.21 * found.font_size }
+      expect found.font_size >= size and with_tails.is_inside(cut)
+      expect marks.filter(mark => mark != cut and mark.overlaps(with_tails)) == [found]
+    }
+  }
+}
+
+test "the shortest beam has a clear space of 20 by 5 mm to write its year in" {
+  label = "Bramblehaven, puzzle no. {Int.max_value()}-12-20-400-r25"
+  marks = marks_of(draw_cutout(crowded_cutouts(25)[1], label, :up_to_two_lines).xml())
+  end = text_starting(marks, "Felled in __________")
+  space = Mark { ..end, left: end.right - 200.0, top: end.bottom - 50.0 }
+  expect space.is_inside(dashed_line(marks))
+  expect marks.filter(mark => mark.inked().overlaps(space)) == [end, dashed_line(marks)]
+}
+
+test "a strip only takes a second line if it needs one" {
+  (rings, lines) = each((25, 2), (54, 1))
+  marks = marks_of(
+    draw_cutout(crowded_cutouts(rings)[1], "Fernwick, puzzle no. 1-6-10-r{rings}", :up_to_two_lines)
+      .xml()
+  )
+  is_above = text_starting(marks, "Fernwick").bottom < text_starting(marks, "Beam").inked().top
+  expect is_above == (lines == 2)
 }
