@@ -127,9 +127,16 @@ fn legend(top: Int) -> Html {
   Html.join(parts)
 }
 
+table years_between_lines(years_drawn: Int) -> Int {
+  0..=49    => 5
+  50..=150  => 10
+  151..=320 => 20
+  else      => 50
+}
+
 // Each line runs through the middle of its year's slot.
 fn axis(timeline: Timeline, top: Int, bottom: Int) -> Html {
-  step = if timeline.years <= 150 { 10 } else if timeline.years <= 320 { 20 } else { 50 }
+  step = years_between_lines(timeline.years)
   var parts = List<Html>()
   for year in timeline.first_year.round_up(step)..timeline.first_year + timeline.years by step {
     x = (timeline.x(year) + timeline.x(year + 1)) / 2

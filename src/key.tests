@@ -23,6 +23,7 @@ test "the key of a tiny puzzle, worked by hand" {
   expect key.contains(">Beam A: the Mill, felled 2004<")
   expect key.contains(">Under ring 1 of the oak: 2005 − 1 = 2004<")
   expect key.contains(">6 rings from 1999, with an overlap of 5<")
+  expect words_of(only_group(marks_of(key), "axis")) == ["2000", "2000", "2005", "2005"]
 }
 
 test "the key of a small puzzle with an ancient oak, worked by hand" {
