@@ -19,20 +19,24 @@ pub type MinOverlap = Int where 8 <= it <= 20
 pub const max_oak_rings = 400
 pub type OakRings = Int where min_ancient_rings <= it <= max_oak_rings
 
+// The longest strip just fits across a sheet.
+pub const max_rings = 54
+pub type BeamRings = Int where 25 <= it <= max_rings
+
 // The longest chain spans 952 years, so from these it never reaches back to the year 0.
 pub type SampleYear = Int where 1000 <= it <= 9999
 
-// Without `oak_rings`, the living oak is about as long as a beam.
+// Without `beam_rings`, the beams' lengths vary. Without `oak_rings`, the living oak's length is
+// chosen like a beam's.
 pub data Plan {
   beams: BeamCount,
   min_overlap: MinOverlap,
   sample_year: SampleYear,
   oak_rings: OakRings? = none,
+  beam_rings: BeamRings? = none,
 }
 
-// The longest strip just fits across a sheet.
-pub const max_rings = 54
-const min_rings = 44
+const min_varied_rings = 44
 
 // Overlaps vary, or every join could be found by counting.
 const max_extra_overlap = 7
@@ -67,6 +71,8 @@ spec fn reaches(younger: Sample, older: Sample, min_overlap: Int) -> Bool {
 spec fn is_planned_length(plan: Plan, link: Int, rings: Int) -> Bool {
   if link == 0 and plan.oak_rings is some(oak_rings) {
     rings == oak_rings
+  } else if plan.beam_rings is some(beam_rings) {
+    rings == beam_rings
   } else {
     44 <= rings <= 54
   }
@@ -102,6 +108,13 @@ pub fn grow_chain(edit rng: Rng, plan: Plan) -> Chain? {
   none
 }
 
+// If the overlaps at a beam's two ends had the minimum overlap in common, its two neighbours would
+// fit each other. So short beams leave less room for overlaps to vary.
+fn most_extra_overlap(plan: Plan) -> Int {
+  shortest = plan.beam_rings else min_varied_rings
+  min(max_extra_overlap, (shortest - plan.min_overlap - 1) / 2)
+}
+
 // Returns the living tree's sample, and then each beam's, from the youngest to the oldest.
 fn cut_samples(edit rng: Rng, plan: Plan) -> List<Sample> {
   claim result.size == plan.beams + 1 and result[0].last_year() == plan.sample_year
@@ -134,13 +147,13 @@ fn cut_samples(edit rng: Rng, plan: Plan) -> List<Sample> {
     rings: Int = if at == 0 and plan.oak_rings is some(oak_rings) {
       oak_rings
     } else {
-      rng.between(min_rings, max_rings)
+      plan.beam_rings else rng.between(min_varied_rings, max_rings)
     }
 
     first_year = last_year - rings + 1
     quirks = List.filled_by(rings, _ => rng.between(-max_quirk, max_quirk))
     samples.push(Sample { first_year, rate, quirks })
-    last_year = first_year + plan.min_overlap + rng.between(0, max_extra_overlap) - 1
+    last_year = first_year + plan.min_overlap + rng.between(0, most_extra_overlap(plan)) - 1
   }
 
   samples

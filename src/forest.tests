@@ -12,12 +12,13 @@ test "every plan gets a chain of the size that it asks for" (seed: u32, plan: Pl
   chain = chain_for(seed, plan)
   expect chain.trees.size == plan.beams + 1
   expect chain.living_tree().last_year() == plan.sample_year
-  expect chain.trees[1..].all(tree => 44 <= tree.strip.size() <= 54)
+  (fewest, most) = if plan.beam_rings is some(rings) { (Int(rings), Int(rings)) } else { (44, 54) }
+  expect chain.trees[1..].all(tree => fewest <= tree.strip.size() <= most)
   oak_rings = chain.living_tree().strip.size()
   expect if plan.oak_rings is some(asked_for) {
     oak_rings == asked_for
   } else {
-    44 <= oak_rings <= 54
+    fewest <= oak_rings <= most
   }
 }
 
@@ -101,6 +102,30 @@ test "neighbours overlap by the minimum or up to 7 rings more, and by each of th
   expect counts.keys().sorted() == [0, 1, 2, 3, 4, 5, 6, 7]
   expect counts.values().all(count => count >= 8)  // The average is 20.
   expect varied >= 38
+}
+
+test "short beams' overlaps still vary, as far as they can without a beam fitting under two strips" {
+  (rings, min_overlap, most) =
+    each((25, 10, 17), (25, 11, 17), (25, 20, 22), (34, 20, 26), (35, 20, 27))
+  plan = Plan { beams: 4, min_overlap, sample_year: 2026, beam_rings: rings }
+  var overlaps = Set<Int>()
+  for seed in 0..20 {
+    trees = chain_for(seed, plan).trees
+    for i in 0..4 {
+      overlaps.add(trees[i + 1].last_year() - trees[i].first_year + 1)
+    }
+
+    for i in 0..3 {
+      expect trees[i + 2].last_year() - trees[i].first_year + 1 < min_overlap
+    }
+  }
+
+  expect overlaps.keys().sorted() == List.filled_by(most - min_overlap + 1, i => min_overlap + i)
+}
+
+test "six beams of 25 rings make a chain of about half a metre" (seed: u32) {
+  years = 2026 - chain_for(seed, Plan { ..usual, beam_rings: 25 }).trees[6].first_year + 1
+  expect 300 <= years * 45 / 10 <= 520
 }
 
 test "no finished strip has more than three rings of a kind in a row" (seed: u32, plan: Plan) {

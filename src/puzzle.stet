@@ -1,7 +1,7 @@
 // A whole puzzle: a chain of trees, and the lost town where its beams were found.
 import random { Rng }
 import ./chain { Chain, Tree }
-import ./forest { BeamCount, Plan, grow_chain }
+import ./forest { BeamCount, BeamRings, Plan, grow_chain }
 
 pub type Seed = Int where it >= 0
 
@@ -25,8 +25,14 @@ const town_ends: List<Text> = [
 // `link` is the beam's position among the chain's trees, which is the answer to the puzzle.
 pub data Beam { letter: Char, building: Text, link: Size }
 
-// The beams are in the order of their letters.
-pub data Puzzle { seed: Seed, town: Text, chain: Chain, beams: List<Beam> }
+// The beams are in the order of their letters. `beam_rings` is their length, if the plan set one.
+pub data Puzzle {
+  seed: Seed,
+  town: Text,
+  chain: Chain,
+  beams: List<Beam>,
+  beam_rings: BeamRings? = none,
+}
 
 // The same seed and plan always give the same puzzle. Returns none if no fair chain was found.
 pub fn Puzzle.invent(seed: Seed, plan: Plan) -> Puzzle? {
@@ -62,7 +68,7 @@ pub fn Puzzle.invent(seed: Seed, plan: Plan) -> Puzzle? {
     link: links[i],
   })
 
-  Puzzle { seed, town, chain, beams }
+  Puzzle { seed, town, chain, beams, beam_rings: plan.beam_rings }
 }
 
 pub fn Puzzle.tree_of(self, beam: Beam) -> read Tree { @chain.trees[beam.link] }
@@ -75,7 +81,8 @@ pub fn Puzzle.beam_at(self, link: Size) -> read Beam {
 // each option that changes the rings.
 pub fn Puzzle.label(self) -> Text {
   oak = if @chain.has_ancient_oak() { "-{@chain.living_tree().strip.size()}" } else { "" }
-  "{@town}, puzzle no. {@seed}-{@beams.size}-{@chain.min_overlap}{oak}"
+  length = if @beam_rings is some(rings) { "-r{rings}" } else { "" }
+  "{@town}, puzzle no. {@seed}-{@beams.size}-{@chain.min_overlap}{oak}{length}"
 }
 
 pub fn Beam.title(self) -> Text { "Beam {@letter}: the {@building}" }

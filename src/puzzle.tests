@@ -64,6 +64,16 @@ test "an ancient oak adds a part to the puzzle's number, and keeps its town" (
     == "{invented(seed, plan).label()}-{rings}"
 }
 
+test "a set length adds a last part to the puzzle's number, and keeps its town" (
+  seed: Seed,
+  oak_rings: OakRings?,
+  rings: BeamRings,
+) {
+  plan = Plan { beams: 2, min_overlap: 20, sample_year: 2026, oak_rings }
+  expect invented(seed, Plan { ..plan, beam_rings: rings }).label()
+    == "{invented(seed, plan).label()}-r{rings}"
+}
+
 fn rings_of(puzzle: Puzzle) -> List<List<Int>> {
   puzzle.chain.trees.map(tree => tree.strip.widths.map(width => Int(width)))
 }
@@ -81,6 +91,7 @@ test "puzzles with the same label have the same strips, whatever options made th
     invented(seed, Plan { ..plan, min_overlap: other.min_overlap }),
     invented(seed, Plan { ..plan, sample_year: other.sample_year }),
     invented(seed, Plan { ..plan, oak_rings: other.oak_rings }),
+    invented(seed, Plan { ..plan, beam_rings: other.beam_rings }),
   ] {
     expect (twin.label() == puzzle.label())
       == (rings_of(twin) == rings_of(puzzle) and twin.beams == puzzle.beams)

@@ -1,4 +1,4 @@
-import ./forest { Plan }
+import ./forest { BeamRings, Plan }
 import ./pieces { pieces_of }
 import ./printed { Mark, groups, marks_of, only_group, text_starting, words_of }
 import ./samples { invented, telling_plans }
@@ -19,7 +19,8 @@ fn oak_strips(plan: Plan) -> Int {
 
 fn label_for(puzzle: Puzzle, plan: Plan) -> Text {
   oak = if plan.oak_rings is some(rings) { "-{rings}" } else { "" }
-  "{puzzle.town}, puzzle no. {puzzle.seed}-{plan.beams}-{plan.min_overlap}{oak}"
+  length = if plan.beam_rings is some(rings) { "-r{rings}" } else { "" }
+  "{puzzle.town}, puzzle no. {puzzle.seed}-{plan.beams}-{plan.min_overlap}{oak}{length}"
 }
 
 test "every strip is on exactly one sheet" (seed: u32, plan: Plan, paper: Paper) {
@@ -61,6 +62,20 @@ test "each strip shows the rings of the tree that it names, oldest first" (seed:
 
     expect drawn.map(bar => bar.height())
       == puzzle.chain.trees[link].strip.widths.map(width => F64(width))
+  }
+}
+
+test "with a set length, every beam that's cut out has that many rings, and no spare paper" (
+  seed: u32,
+  plan: Plan,
+  rings: BeamRings,
+) {
+  strips = printed_strips(invented(seed, Plan { ..plan, beam_rings: rings }))
+  whole = if plan.oak_rings is none { strips[..] } else { strips[oak_strips(plan)..] }
+  expect whole.size == plan.beams + if plan.oak_rings is none { 1 } else { 0 }
+  for strip in whole {
+    expect only_group(strip, "rings").size == rings
+    expect dashed_line(strip).width() == F64(70 + 45 * rings + 70)
   }
 }
 
