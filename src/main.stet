@@ -2,7 +2,9 @@
 import cli
 import io
 import time
-import ./forest { BeamCount, MinOverlap, OakRings, Plan, SampleYear, max_beams, max_oak_rings }
+import ./forest {
+  BeamCount, BeamRings, MinOverlap, OakRings, Plan, SampleYear, max_beams, max_oak_rings,
+}
 import ./key
 import ./page { Paper }
 import ./pieces { piece_count }
@@ -12,12 +14,14 @@ import ./solving
 import ./worksheet
 
 // Makes a tree-ring dating puzzle, and saves it in FOLDER as SVG pages to print.
+// For a chain that fits on a desk, try: timbers desk --rings 25
 data Options {
   folder: cli.File,          // where to save the pages, in place of any earlier puzzle's
   seed: Seed?,               // which puzzle to make (default: a random one)
   beams: BeamCount = 6,      // how many beams to date
   overlap: MinOverlap = 10,  // the fewest rings that two strips share in a match
   oak: OakRings?,            // how many rings an ancient living oak has (default: a young oak)
+  rings: BeamRings?,         // how many rings each beam and a young oak have (default: varied)
   year: SampleYear?,         // the year of the living tree's newest ring (default: last year)
   paper: Paper = :a4,        // the size of the pages
 }
@@ -42,7 +46,8 @@ fn pages_of(puzzle: Puzzle, plan: Plan, paper: Paper) -> List<Page> {
   }
 
   oak = if plan.oak_rings is some(rings) { " --oak {rings}" } else { "" }
-  remake = "--seed {puzzle.seed} --beams {plan.beams} --overlap {plan.min_overlap}{oak} --year {plan.sample_year}"
+  length = if plan.beam_rings is some(rings) { " --rings {rings}" } else { "" }
+  remake = "--seed {puzzle.seed} --beams {plan.beams} --overlap {plan.min_overlap}{oak}{length} --year {plan.sample_year}"
   pages.push(Page { name: key_name, svg: key.draw(puzzle, paper, remake) })
   pages
 }
@@ -71,6 +76,7 @@ fn main() -> u8 {
     min_overlap: options.overlap,
     sample_year,
     oak_rings: options.oak,
+    beam_rings: options.rings,
   }
 
   puzzle = Puzzle.invent(seed, plan)

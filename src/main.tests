@@ -53,6 +53,38 @@ test "an ancient oak's pieces take more sheets, and its rings are in the number"
   })
 }
 
+test "--rings ends the puzzle's number, and takes no more sheets" with scenarios {
+  (options, listed) = each(
+    (
+      "--seed 1 --rings 25 --year 2026",
+      "Ravengate, puzzle no. 1-6-10-r25: worksheet.svg, strips-1.svg, strips-2.svg, key.svg",
+    ),
+    (
+      "--seed 1 --oak 300 --rings 25 --year 2026",
+      "Ravengate, puzzle no. 1-6-10-300-r25: worksheet.svg, strips-1.svg, strips-2.svg, strips-3.svg, key.svg",
+    ),
+    (
+      "--seed 3 --rings 25 --beams 12 --overlap 8 --year 9999",
+      "Ravenhaven, puzzle no. 3-12-8-r25: worksheet.svg, strips-1.svg, strips-2.svg, strips-3.svg, key.svg",
+    ),
+    (
+      "--seed 2 --rings 30 --beams 4 --year 2026",
+      "Bramblemere, puzzle no. 2-4-10-r30: worksheet.svg, strips-1.svg, key.svg",
+    ),
+    (
+      "--seed 7 --rings 54 --oak 400 --beams 12 --overlap 8 --year 1000 --paper letter",
+      "Ravendale, puzzle no. 7-12-8-400-r54: worksheet.svg, strips-1.svg, strips-2.svg, strips-3.svg, strips-4.svg, key.svg",
+    ),
+    (
+      "--seed 42 --rings 50 --oak 101 --beams 2 --overlap 20 --year 2026",
+      "Brambleford, puzzle no. 42-2-20-101-r50: worksheet.svg, strips-1.svg, key.svg",
+    ),
+  )
+  with_tool(() => {
+    expect run_command("puzzle {options}") == CommandResult { stdout: "Saved {listed}\n" }
+  })
+}
+
 test "each file holds its own page, for 6 beams and an overlap of 10 by default" with scenarios {
   puzzle = invented(1, Plan { beams: 6, min_overlap: 10, sample_year: 2026 })
   with_tool(() => {
@@ -89,9 +121,9 @@ test "the living tree's newest ring is last year's, unless a year is given" with
 }
 
 test "the options on the key make the same puzzle again" with scenarios {
-  oak = each("", " --oak 123")
+  lengths = each("", " --oak 123", " --rings 25", " --oak 123 --rings 50")
   with_tool(() => {
-    expect run_command("first --beams 4 --overlap 12{oak}").exit_code == 0
+    expect run_command("first --beams 4 --overlap 12{lengths}").exit_code == 0
     (_, some(rest)) = saved("first/key.svg").cut_text("To make it again: ") else panic("no options")
     expect run_command("again {rest.cut('<').0}").exit_code == 0
     for name in ["worksheet.svg", "strips-1.svg", "key.svg"] {
@@ -107,7 +139,7 @@ fn label_on(marks: [Mark]) -> Text {
 }
 
 test "an easy and a hard puzzle from one seed have different labels" with scenarios {
-  harder = each("--beams 9", "--overlap 8", "--oak 100")
+  harder = each("--beams 9", "--overlap 8", "--oak 100", "--rings 50")
   with_tool(() => {
     expect run_command("easy --seed 7").exit_code == 0
     expect run_command("hard --seed 7 {harder}").exit_code == 0
@@ -187,6 +219,9 @@ test "a number that's out of range is refused, and nothing is saved" with scenar
     "--oak 99",
     "--oak 401",
     "--oak old",
+    "--rings 24",
+    "--rings 55",
+    "--rings 30.5",
     "--year 999",
     "--year 10000",
     "--seed=-1",

@@ -27,8 +27,16 @@ diff -r first again/deeper
 cat first/*.svg | cksum > sum
 expect_text sum '457302362 301366'
 
+# And these as they were before there was a --rings.
+expect_exit 0 "$PROGRAM" ancient --seed 5 --oak 101 --year 2026
+cat ancient/*.svg | cksum > sum
+expect_text sum '988262782 180747'
+
 expect_exit 0 timeout 10 "$PROGRAM" largest --seed 9223372036854775807 --beams 12 --overlap 8 --oak 400 --year 1000
 expect_text out 'strips-4.svg'
+
+expect_exit 0 timeout 10 "$PROGRAM" longest --seed 9223372036854775807 --beams 12 --overlap 8 --oak 400 --rings 54 --year 1000
+expect_text out '400-r54'
 
 expect_exit 2 "$PROGRAM" refused --beams 13
 expect_text err '--beams'
@@ -36,3 +44,5 @@ test ! -e refused
 
 expect_exit 0 "$PROGRAM" --help
 expect_text out usage
+expect_text out '--rings N'
+expect_text out 'desk --rings 25'
