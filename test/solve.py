@@ -1,7 +1,7 @@
 #!/usr/bin/env python3
 """Solves the built program's puzzles from their printed pages alone, as a child would, and checks
 the answers against the key. It shares no code with the program, and tries every number of
-beams with every overlap, with and without an ancient oak."""
+beams with every overlap, with and without an ancient oak, and every length of beam."""
 import itertools
 import math
 import operator
@@ -97,7 +97,7 @@ def check_loose_pieces(row, rings, first_beam, min_overlap):
             assert matches(sum(loose[start:end], []), rings[beam], min_overlap) == expected
 
 
-def check_puzzle(folder, beams, oak_rings):
+def check_puzzle(folder, beams, oak_rings, beam_rings):
     worksheet = ElementTree.parse(folder / "worksheet.svg").getroot()
     min_overlap = int(re.search(r"at least (\d+) rings", words(worksheet))[1])
     cutouts = [strip for path in folder.glob("strips-*.svg")
@@ -112,6 +112,8 @@ def check_puzzle(folder, beams, oak_rings):
     bars = {name: sum(map(heights, row), []) for name, row in rows.items()}
     numbers = {name: sum(map(numbers_on, row), []) for name, row in rows.items()}
     assert all(numbers[name] == list(reversed(range(len(bars[name])))) for name in rows)
+    if beam_rings:
+        assert all(len(bars[name]) == beam_rings for name in rows if name != OAK or not oak_rings)
 
     rings = {name: kinds(bars[name]) for name in rows}
     joins = [(upper, lower, shift, shared) for upper, lower in itertools.permutations(rings, 2)
@@ -163,12 +165,14 @@ def check_timeline(key, answers, last_years):
                 assert abs(middle - marks[last_years[name] - age]) < scale * 45 / 2
 
 
-def check_options(options, beams, oak_rings):
+def check_options(options, beams, oak_rings, beam_rings=None):
     if oak_rings:
         options += f" --oak {oak_rings}"
+    if beam_rings:
+        options += f" --rings {beam_rings}"
     print(options, flush=True)
     subprocess.run([os.environ["PROGRAM"], "puzzle", *options.split()], check=True, stdout=subprocess.DEVNULL)
-    check_puzzle(Path("puzzle"), beams, oak_rings)
+    check_puzzle(Path("puzzle"), beams, oak_rings, beam_rings)
 
 
 for seed, (beams, overlap) in enumerate(itertools.product(range(2, 13), range(8, 21))):
@@ -178,3 +182,13 @@ for seed, (beams, overlap) in enumerate(itertools.product(range(2, 13), range(8,
 
 for oak_rings, overlap in itertools.product([100, 101, 351, 400], [8, 20]):
     check_options(f"--seed 1 --beams 12 --overlap {overlap} --year 1000", 12, oak_rings)
+
+# Short beams with long overlaps are the ones that could fit under two strips.
+lengths = [*itertools.product(range(26, 55), [8, 20]), *itertools.product([25], range(8, 21))]
+for seed, (beam_rings, overlap) in enumerate(lengths):
+    beams = 2 + seed % 11
+    oak_rings = 100 + seed if seed % 3 == 0 else None
+    check_options(f"--seed {seed} --beams {beams} --overlap {overlap} --year 2026", beams, oak_rings, beam_rings)
+
+for beam_rings, overlap in itertools.product([25, 54], [8, 20]):
+    check_options(f"--seed 1 --beams 12 --overlap {overlap} --year 1000", 12, 400, beam_rings)
