@@ -63,8 +63,8 @@ data Sample { first_year: Year, rate: Int, quirks: List<Int> }
 
 spec fn Sample.last_year(self) -> Int { @first_year + @quirks.size - 1 }
 
-spec fn reaches(younger: Sample, older: Sample, min_overlap: Int) -> Bool {
-  min_overlap <= older.last_year() - younger.first_year + 1 <= min_overlap + 7
+spec fn reaches(younger: Sample, older: Sample, plan: Plan) -> Bool {
+  0 <= older.last_year() - younger.first_year + 1 - plan.min_overlap <= most_extra_overlap(plan)
 }
 
 // Whether the tree at this place in the chain may have this many rings.
@@ -111,6 +111,8 @@ pub fn grow_chain(edit rng: Rng, plan: Plan) -> Chain? {
 // If the overlaps at a beam's two ends had the minimum overlap in common, its two neighbours would
 // fit each other. So short beams leave less room for overlaps to vary.
 fn most_extra_overlap(plan: Plan) -> Int {
+  claim 2 <= result <= 7  // Every join has at least three overlaps to choose from.
+
   shortest = plan.beam_rings else min_varied_rings
   min(max_extra_overlap, (shortest - plan.min_overlap - 1) / 2)
 }
@@ -119,7 +121,13 @@ fn most_extra_overlap(plan: Plan) -> Int {
 fn cut_samples(edit rng: Rng, plan: Plan) -> List<Sample> {
   claim result.size == plan.beams + 1 and result[0].last_year() == plan.sample_year
   claim every i, sample in result { is_planned_length(plan, i, sample.quirks.size) }
-  claim every i in 1..result.size { reaches(result[i - 1], result[i], plan.min_overlap) }
+  claim every i in 1..result.size { reaches(result[i - 1], result[i], plan) }
+
+  // However short the beams are, each is felled earlier, and doesn't reach past its neighbour.
+  claim every i in 1..result.size { result[i].last_year() < result[i - 1].last_year() }
+  claim every i in 2..result.size {
+    result[i].last_year() - result[i - 2].first_year + 1 < plan.min_overlap
+  }
 
   // No two trees grow at the same rate.
   claim every j in 0..result.size {
@@ -136,12 +144,14 @@ fn cut_samples(edit rng: Rng, plan: Plan) -> List<Sample> {
   for at, rate in rates {
     invariant samples.size == at and every i in 0..at { samples[i].rate == rates[i] }
     invariant every i, sample in samples { is_planned_length(plan, i, sample.quirks.size) }
-    invariant every i in 1..at { reaches(samples[i - 1], samples[i], plan.min_overlap) }
+    invariant every i in 1..at { reaches(samples[i - 1], samples[i], plan) }
     invariant if at == 0 {
       last_year == plan.sample_year
     } else {
       samples[0].last_year() == plan.sample_year
-        and 0 <= last_year - samples[at - 1].first_year + 1 - plan.min_overlap <= 7
+        and 0
+          <= last_year - samples[at - 1].first_year + 1 - plan.min_overlap
+          <= most_extra_overlap(plan)
     }
 
     rings: Int = if at == 0 and plan.oak_rings is some(oak_rings) {

@@ -46,6 +46,13 @@ pub fn Puzzle.invent(seed: Seed, plan: Plan) -> Puzzle? {
     puzzle.chain.trees[0].strip.widths.size == rings
   }
 
+  // Every beam has the rings that were asked for, and so has an oak that isn't ancient.
+  claim if result is some(puzzle) { puzzle.beam_rings == plan.beam_rings }
+  claim if result is some(puzzle) and plan.beam_rings is some(rings) {
+    (every link in 1..=plan.beams { puzzle.chain.trees[link].strip.widths.size == rings })
+      and (plan.oak_rings is not none or puzzle.chain.trees[0].strip.widths.size == rings)
+  }
+
   // Each buried tree is exactly one beam, and their letters don't give the order away.
   claim if result is some(puzzle) { puzzle.beams.size == plan.beams }
   claim if result is some(puzzle) { has_each_link(puzzle.beams.map(beam => beam.link)) }

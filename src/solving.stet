@@ -28,6 +28,14 @@ pub proof fn only_the_truth_looks_right(chain: Chain, upper: Int, lower: Int, sh
   prove not wide_meets_narrow(chain.trees[lower].strip, chain.trees[upper].strip, -shift)
 }
 
+// A beam only looks right against the tree ahead of it and the one behind, so it fits under one.
+pub proof fn only_neighbours_look_right(chain: Chain, upper: Int, lower: Int, shift: Int) {
+  require looks_right(chain, upper, lower, shift)
+  claim lower == upper + 1 or upper == lower + 1
+
+  only_the_truth_looks_right(chain, upper, lower, shift)
+}
+
 // Every beam has a place against the tree ahead of it, so the puzzle can be finished.
 pub proof fn every_beam_can_be_placed(chain: Chain, beam: Int) {
   require 1 <= beam < chain.trees.size
