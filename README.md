@@ -6,11 +6,15 @@ and some buried beams, slide them together by their wide and narrow rings, and d
     stet build
     tmp/main puzzle --oak 300
     tmp/main shorter
+    tmp/main desk --rings 25
     tmp/main harder --seed 7 --beams 9 --overlap 8 --year 2026 --paper letter
 
 With `--oak 300`, the living oak reaches back three centuries, and the town's last building is 283 to
 290 years old. The oak comes in pieces of at most 50 rings, which the children first tape together by
 their tabs. Those six make a strip about 1.4 m long.
+
+With `--rings 25`, the oak and every beam have 25 rings, on strips 13 cm long. Six beams then make a
+chain of about half a metre or less, which fits on a child's desk.
 
 The folder gets these pages, in place of any earlier puzzle's. Open them in a browser to print them.
 
@@ -26,11 +30,13 @@ The folder gets these pages, in place of any earlier puzzle's. Open them in a br
 | `--beams N` | 6 | how many beams to date, from 2 to 12. Six make a chain about a metre long |
 | `--overlap N` | 10 | the fewest rings that two strips share in a match, from 8 to 20 |
 | `--oak N` | a young oak | how many rings an ancient living oak has, from 100 to 400. Without it, the oak is one strip |
+| `--rings N` | 44 to 54, varied | how many rings every beam has, from 25 to 54. The living oak has as many, unless `--oak` is given |
 | `--year N` | last year | when the living oak's newest ring grew, from 1000 to 9999 |
 | `--paper NAME` | a4 | a4 or letter |
 
 Every page and strip has the puzzle's number, so that two sets can be sorted out. No. 7-9-8 was made
-with `--seed 7 --beams 9 --overlap 8`, and no. 7-9-8-300 with `--oak 300` as well.
+with `--seed 7 --beams 9 --overlap 8`, and no. 7-9-8-300 with `--oak 300` as well. `--rings 25` adds a
+last part, as in no. 7-9-8-r25 or no. 7-9-8-300-r25.
 
 It exits with 2 for a wrong option, and with 1 if it can't make or save the puzzle.
 
@@ -44,12 +50,14 @@ counts as a strip when it's taped, and so does each of its loose pieces.
   sets a wide ring against a narrow one.
 - Rings of the same year are of the same kind on every strip: wide, middling or narrow.
 - Each beam was felled before the next younger tree's last year, and overlaps that tree by at least
-  the minimum, back to the living oak.
+  the minimum, back to the living oak. It overlaps any younger tree by less than the minimum.
 
 **Proved,** for every puzzle that's made:
 - A ring's kind follows from its width and its own strip's widest ring, as NOTES.md says.
 - A child who starts from the living oak, and only makes joins that are long enough and have no wide
   ring against a narrow one, puts every beam at its true years, in whatever order (src/solving.stet).
+- Of the beams and the whole oak, that child can only join neighbours in the chain, so each beam fits
+  under just one (src/solving.stet).
 - End to end, an ancient oak's pieces have each of its rings once, in its own year. They're the fewest
   of at most 50 rings, and their lengths differ by one at most, longer ones first (src/pieces.stet).
 - That same child can't put a beam at the wrong years under a loose piece, or fit one piece under
@@ -57,8 +65,8 @@ counts as a strip when it's taped, and so does each of its loose pieces.
 - The number of the ring above a beam's bark, taken from the year of the next younger tree's ring 0,
   is the beam's felling year.
 - The puzzle has the plan's number of beams, minimum overlap and year. An ancient oak has exactly the
-  rings that were asked for, and any other tree 44 to 54. Neighbours overlap by at most 7 more than the
-  minimum (src/forest.stet).
+  rings that were asked for. Any other tree has exactly those of `--rings`, or without it 44 to 54.
+  Neighbours overlap by at most 7 more than the minimum (src/forest.stet).
 - No two trees are given the same rate, and the step that grows a tree's rings uses its own rate.
 - Each buried tree is exactly one beam. With three or more, their letters don't run along the chain
   in either direction (src/puzzle.stet).
@@ -72,7 +80,8 @@ and none says that a run finishes or can't panic.
 
 **Only tested:**
 - That the search finds a puzzle, and that the default one spans two centuries. In 5,000 runs of the
-  hardest plans with an ancient oak, the slowest took 1.5 s.
+  hardest plans with an ancient oak, the slowest took 1.5 s. In 55,000 runs with `--rings`, none gave
+  up, and the slowest took 2.5 s.
 - That overlaps vary, that the finished strips show their different rates, that wet years give wide
   rings, that no ring is a close call between two kinds, and that no weather lasts over three years.
 - Everything on the pages. The tests read each SVG back as marks on paper (src/printed.tests):
@@ -80,15 +89,18 @@ and none says that a run finishes or can't panic.
     is whole on its sheet, and no bar or word is painted over.
   - Taped by their tabs, the pieces are one oak, with equal slots across every join. No words collide
     or leave a piece, even the shortest with the longest seed.
+  - With `--rings`, each beam is printed with that many bars. At every length, a strip's title, number
+    and year are clear of each other and of the bars, and the blank has 20 by 5 mm to write in.
   - The children's pages have no beam's years, and no clue to the chain in their order, words or
     colours. Sorting three beams by building, length or tallest bar is no better than a guess.
   - Nothing is in the margins. Every page and strip has its puzzle's number, and puzzles with
     different rings have different numbers.
   - The worksheet's example fits in only one place, and comes out right by its own instructions.
   - The key's legend, shading and year lines agree with its bars.
-- For each number of beams and each overlap, with and without an ancient oak, test/solve.py solves a
-  puzzle from its SVG files alone, and compares its answers with the key. It also checks that no beam
-  fits in a wrong place on an oak that's only partly taped.
+- For each number of beams and each overlap, with and without an ancient oak, and for each value of
+  `--rings`, test/solve.py solves a puzzle from its SVG files alone, and compares its answers with the
+  key. It also checks that no beam fits in a wrong place on an oak that's only partly taped.
+- That without `--rings`, the pages are as they were before it. test/run.sh pins two puzzles.
 - That saving leaves whole pages from one puzzle, despite a crash, a failing disk or a second run.
 
 The tests only estimate how wide words are, since that depends on the font. Nothing has been tried on
