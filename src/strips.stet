@@ -123,6 +123,8 @@ pub fn compare(upper: Strip, lower: Strip, shift: Shift) -> Verdict {
   var differences = 0, has_opposite = false
   for i in max(shift, 0)..min(upper.size(), shift + lower.size()) {
     invariant differences == mismatches_before(upper, lower, shift, i)
+
+    // This is why no differences means a match.
     invariant (differences == 0)
       == every done in first_shared(shift)..i { upper.kinds[done] == lower.kinds[done - shift] }
     invariant has_opposite == any done in first_shared(shift)..i {
