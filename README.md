@@ -43,45 +43,46 @@ It exits with 2 for a wrong option, and with 1 if it can't make or save the puzz
 ## How sure it is
 
 **Checked on every run.** The program invents the weather, tests every alignment of every two strips,
-and replaces the years that mislead. It draws nothing until the result passes a final check, and it's
-proved that a chain passes if, and only if, it has these properties (src/chain.stet). An ancient oak
-counts as a strip when it's taped, and so does each of its loose pieces.
-- Every wrong alignment that's as long as the minimum overlap differs in at least three rings, and
-  sets a wide ring against a narrow one.
+and replaces the years that mislead. It draws nothing until the chain passes a final check. That check
+is proved to pass a chain if, and only if, these three rules hold (src/chain.stet). In the first two,
+an ancient oak counts both as one taped strip and as its loose pieces.
+- Wherever two strips are wrongly laid together, with at least the minimum overlap, three or more
+  rings differ, and a wide ring meets a narrow one. A shorter wrong overlap may match perfectly.
 - Rings of the same year are of the same kind on every strip: wide, middling or narrow.
-- Each beam was felled before the next younger tree's last year, and overlaps that tree by at least
-  the minimum, back to the living oak. It overlaps any younger tree by less than the minimum.
+- The beams form one chain, back from the living oak, each ending in an earlier year than the tree
+  before it. Neighbours share at least the minimum overlap, and any other two trees share less.
 
-**Proved,** for every puzzle that's made:
-- A ring's kind follows from its width and its own strip's widest ring, as NOTES.md says.
-- A child who starts from the living oak, and only makes joins that are long enough and have no wide
-  ring against a narrow one, puts every beam at its true years, in whatever order (src/solving.stet).
-- Of the beams and the whole oak, that child can only join neighbours in the chain, so each beam fits
-  under just one (src/solving.stet).
-- End to end, an ancient oak's pieces have each of its rings once, in its own year. They're the fewest
-  of at most 50 rings, and their lengths differ by one at most, longer ones first (src/pieces.stet).
-- That same child can't put a beam at the wrong years under a loose piece, or fit one piece under
-  another. A ring is the same kind on its piece as on the whole oak (src/solving.stet).
-- The number of the ring above a beam's bark, taken from the year of the next younger tree's ring 0,
-  is the beam's felling year.
-- The puzzle has the plan's number of beams, minimum overlap and year. An ancient oak has exactly the
-  rings that were asked for. Any other tree has exactly those of `--rings`, or without it 44 to 54.
-  Neighbours overlap by at most 7 more than the minimum (src/forest.stet).
-- No two trees are given the same rate, and the step that grows a tree's rings uses its own rate.
+**Proved,** for every puzzle that's made. These proofs are about the rings and their years. Reading
+the options, drawing the pages and saving them are only tested, and no proof says that a run finds a
+puzzle, finishes or can't panic.
+- A ring is wide if it's at least four fifths of the widest on its strip, narrow if it's at most two
+  fifths, and otherwise middling (src/strips.stet).
+- Take a child who only joins two strips if they share the minimum overlap, with no wide ring against
+  a narrow one. That child (src/solving.stet):
+  - gives every beam its true years, starting from the living oak and going on in any order
+  - can only join a beam to its neighbours in the chain, so it fits under just one younger tree
+  - can't put a beam at the wrong years under a loose piece of oak, or fit one piece under another.
+- The worksheet's sum is right: the year of the upper strip's ring 0, less the number of the ring
+  above a beam's ring 0, is that beam's felling year (src/chain.stet).
+- End to end, an ancient oak's pieces have each of its rings once, in its own year and of the same
+  kind as on the whole oak. They're as few as can be, with at most 50 rings each. Their lengths differ
+  by one at most, longer ones first (src/pieces.stet, src/solving.stet).
+- The puzzle has the number of beams, the minimum overlap and the year that were asked for. An ancient
+  oak has exactly the rings of `--oak`. Any other tree has exactly those of `--rings`, or without it
+  44 to 54. Neighbours overlap by at most 7 more than the minimum (src/forest.stet).
+- No two trees are given the same rate of growth (src/forest.stet).
 - Each buried tree is exactly one beam. With three or more, their letters don't run along the chain
   in either direction (src/puzzle.stet).
-- The drawing is handed the oak or its pieces in order, and then the beams in the order of their
-  letters, each with its own rings. The pieces' ring numbers start at 0 and run on. The sizes set for
-  five of the longest strips add up to no more than a sheet of either paper, less its 10 mm margins
-  (src/sheets.stet, src/page.stet).
-
-The proofs stop at the rings and their years. None is about the SVG, the options or the saved files,
-and none says that a run finishes or can't panic.
+- The strips to be drawn are the oak or its pieces in order, and then the beams by letter, each with
+  its own rings. The oak's ring numbers start at 0 and run on from piece to piece (src/sheets.stet).
+- Either paper has room for five of the longest strips, inside 10 mm margins (src/sheets.stet,
+  src/page.stet).
 
 **Only tested:**
-- That the search finds a puzzle, and that the default one spans two centuries. In 5,000 runs of the
-  hardest plans with an ancient oak, the slowest took 1.5 s. In 55,000 runs with `--rings`, none gave
-  up, and the slowest took 2.5 s.
+- That the search finds a puzzle. Very rarely it gives up, and asks for another seed. With 12 beams,
+  an overlap of 8 and `--rings`, that happened twice in about 160,000 runs (see REVIEWS.md). The
+  slowest run seen took 2.5 s.
+- That the default puzzle spans two centuries.
 - That overlaps vary, that the finished strips show their different rates, that wet years give wide
   rings, that no ring is a close call between two kinds, and that no weather lasts over three years.
 - Everything on the pages. The tests read each SVG back as marks on paper (src/printed.tests):
