@@ -38,3 +38,42 @@ What I tried, on the built program:
    --overlap 17 --oak 150 --year 2026 --paper letter`, and DejaVu Sans forced in place of Helvetica
    or Arial, beam B's label comes within 7.5 mm of the paper's edge. NOTES.md promises 10 mm, and a
    printer with wide margins could clip it. Do computers without those fonts matter?
+
+## 2027-01-08, at 893fcb0
+
+**No bug found.** This second review looked where the one above didn't.
+
+What I tried, on the built program:
+- Built it as it was before `--rings` (32ef6b9) and before `--oak` (660fd60). 2,000 random puzzles
+  without `--rings` were byte for byte as in the first, and the 954 without `--oak` as in the second.
+- Made 1,000 random puzzles again from the options on their keys, and got the same files. `--year`
+  only moved their dates, `--paper` changed nothing inside the margins, and each seed kept its town.
+- Solved 1,382 puzzles with test/solve.py's checks, but judging rings by NOTES.md's fractions: every
+  pair of `--rings` and `--overlap`, with and without `--oak 101`, and every `--oak` with the shortest
+  and the longest beams. The keys' sums, summaries and year lines were right, and no strip had four
+  rings of one kind in a row.
+- Looked for a way to guess, in 3,000 seeds each of the defaults, `--rings 25` and `--rings 25
+  --overlap 20`. The first beam's letter, the overlaps and the tallest beam's place were evenly spread.
+- Looked at the pages of the smallest, the largest and the most tightly packed puzzles in Chromium.
+- Saved one puzzle inside another's folder, over a hard-linked backup, beside files named almost like
+  its pages, and into a folder that another program had locked, or renamed during the wait. Nothing
+  was mixed or lost. The time zone, the locale and the number of cores changed no page.
+- Ran it with standard output full or closed. It saves the puzzle, and then exits with 101, which
+  README.md doesn't list. That's like a closed pipe, so I didn't count it.
+
+### For the owner to decide
+1. **One puzzle number can have two sets of answers.** The number leaves out the year, and the
+   default year changes every January. Both of these are "Ravendale, puzzle no. 7-6-10":
+
+       tmp/main december --seed 7 --year 2025    # the default during 2026
+       tmp/main january --seed 7                 # run in 2027
+
+   The first key has the town begin in 1800, and the second in 1801. So a teacher who keeps the strips,
+   loses the key and makes it again from their number gets every felling year wrong by one. On the
+   children's pages, only the oak's "Ring 0 grew in" differs. NOTES.md allows it, since the rings are
+   the same. Should README.md, where it turns a number back into options, say to add the oak's `--year`?
+2. **A key.svg or worksheet.svg that isn't a puzzle's is replaced too.** In a folder with my own
+   drawings under those names, `tmp/main FOLDER --seed 1` replaced both without a warning, and exited
+   with 0. NOTES.md says that it will, but the owner agreed only to replacing "an earlier puzzle", and
+   that's all that `--help` and README.md mention. Another lesson could well have a worksheet.svg.
+   Should it refuse to replace a file that it didn't make?
