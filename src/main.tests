@@ -1,5 +1,5 @@
 // These tests run the real main on a simulated machine.
-import server/scenarios { CommandResult, check_concurrent, read_file, run_command }
+import server/scenarios { CommandResult, check_concurrent, read_file, run_command, write_file }
 import ./printed { Mark, groups, marks_of }
 import ./samples { invented, telling_plans }
 
@@ -183,6 +183,50 @@ fn pages_in(folder: Str) -> List<Text?> {
   ["worksheet", "strips-1", "strips-2", "strips-3", "strips-4", "key"].map(
     name => read_file("{folder}/{name}.svg")
   )
+}
+
+fn drawing(words: Str) -> Text {
+  "<svg xmlns=\"http://www.w3.org/2000/svg\"><text x=\"10\" y=\"20\">{words}</text></svg>\n"
+}
+
+test "a file of my own under a page's name stops the run, and nothing changes" with scenarios {
+  comic = ("puzzle/strips-4.svg", drawing("My comic strips"))
+  files: List<(Text, Text)> = each(
+    [("puzzle/worksheet.svg", drawing("Sums")), ("puzzle/key.svg", drawing("Answers")), comic],
+    [("puzzle/worksheet.svg", drawing("Fractions, puzzle no. 3"))],
+    [comic, ("puzzle/key.svg", drawing("Ravendale, puzzle no. 7-6-10"))],
+    [("puzzle/key.svg", "")],
+  )
+  with_tool(() => {
+    for (path, contents) in files { write_file(path, contents) }
+    before = pages_in("puzzle")
+    for options in ["--seed 1", "--seed 2", "--seed 1 --beams 2"] {
+      expect run_command("puzzle {options} --year 2026") == CommandResult {
+        exit_code: 1,
+        stderr: "timbers: \"{files[0].0}\" isn't a puzzle's page, so move it or choose another folder\n",
+      }
+
+      expect pages_in("puzzle") == before
+    }
+  })
+}
+
+test "a page that keeps its number is replaced, however it's been edited" with scenarios {
+  files: List<(Text, Text)> = [
+    ("puzzle/worksheet.svg", drawing("Ravendale, puzzle no. 7-6-10 · Worksheet")),
+    ("puzzle/strips-4.svg", drawing("Ravendale, puzzle no. 7-12-8-400-r54")),
+    ("puzzle/strips-5.svg", drawing("My comic strips")),
+  ]
+  with_tool(() => {
+    for (path, contents) in files { write_file(path, contents) }
+    expect run_command("puzzle --seed 1 --year 2026") == CommandResult {
+      stdout: "Saved Ravengate, puzzle no. 1-6-10: worksheet.svg, strips-1.svg, strips-2.svg, key.svg\n",
+    }
+
+    expect saved("puzzle/worksheet.svg").contains("Ravengate")
+    expect read_file("puzzle/strips-4.svg") is none
+    expect saved("puzzle/strips-5.svg") == drawing("My comic strips")
+  })
 }
 
 fn is_part_of(found: [Text?], whole: [Text?]) -> Bool {
