@@ -52,6 +52,14 @@ fn pages_of(puzzle: Puzzle, plan: Plan, paper: Paper) -> List<Page> {
   pages
 }
 
+// Nothing is ever written over, so a file can only be lost by being removed. That's only done to
+// an ordinary file, after looking inside it.
+claim never uses files except [files.read, io.make_folders, io.lock, io.remove, io.sync_parent, io.save_new]
+claim before io.remove(removed, _) {
+  (any io.stat_no_follow(path) returned some(stat) { path == removed and stat.kind == :file })
+    and io.read(removed) returned _
+}
+
 // An earlier puzzle's pages go first, so that even a run that's cut short never leaves a mixture.
 fn save(folder: Path, pages: [Page]) {
   io.make_folders(folder)

@@ -1,5 +1,8 @@
 // These tests run the real main on a simulated machine.
-import server/scenarios { CommandResult, check_concurrent, read_file, run_command, write_file }
+import file_details
+import server/scenarios {
+  CommandResult, check_concurrent, main_host, read_file, run_command, write_file,
+}
 import ./printed { Mark, groups, marks_of }
 import ./samples { invented, telling_plans }
 
@@ -178,12 +181,12 @@ test "a file that's only named like a page stays" with scenarios {
   })
 }
 
+const six_names: List<Text> = [
+  "worksheet.svg", "strips-1.svg", "strips-2.svg", "strips-3.svg", "strips-4.svg", "key.svg",
+]
+
 // Returns each of the six pages that a puzzle may have, or none for one that isn't there.
-fn pages_in(folder: Str) -> List<Text?> {
-  ["worksheet", "strips-1", "strips-2", "strips-3", "strips-4", "key"].map(
-    name => read_file("{folder}/{name}.svg")
-  )
-}
+fn pages_in(folder: Str) -> List<Text?> { six_names.map(name => read_file("{folder}/{name}")) }
 
 fn drawing(words: Str) -> Text {
   "<svg xmlns=\"http://www.w3.org/2000/svg\"><text x=\"10\" y=\"20\">{words}</text></svg>\n"
@@ -227,6 +230,125 @@ test "a page that keeps its number is replaced, however it's been edited" with s
     expect read_file("puzzle/strips-4.svg") is none
     expect saved("puzzle/strips-5.svg") == drawing("My comic strips")
   })
+}
+
+// What a folder may hold under a page's name. The bytes around a page's number needn't be text.
+type Occupant = page(before: List<u8>, number: (u64, u8, u8), after: List<u8>) | other(Other)
+
+type Other =
+  | bytes(Unnumbered)
+  | near_miss(NearMiss)
+  | link_to_page
+  | link_to_nothing
+  | empty_folder
+  | folder_with_page
+  | pipe
+
+type Unnumbered = List<u8> where not it.contains("puzzle no.")
+
+table NearMiss  | words: Str {
+  two_numbers   | "Maze, puzzle no. 7-6"
+  no_third      | "Maze, puzzle no. 7-6-"
+  no_second     | "Maze, puzzle no. 7--10"
+  no_first      | "Maze, puzzle no. -6-10"
+  signed        | "Maze, puzzle no. +7-6-10"
+  letter        | "Maze, puzzle no. 7-6b-10"
+  stops         | "Maze, puzzle no. 7.6.10"
+  no_comma      | "Maze puzzle no. 7-6-10"
+  capital       | "Maze, Puzzle no. 7-6-10"
+  extra_space   | "Maze, puzzle no.  7-6-10"
+  date_later_on | "Maze, puzzle no. 3, of 2027-01-09"
+}
+
+fn put(path: Path, occupant: Occupant) {
+  page = drawing("Ravendale, puzzle no. 7-6-10")
+  match occupant {
+    :page(before, (seed, beams, overlap), after) => {
+      io.save(path, concat([before, ", puzzle no. {seed}-{beams}-{overlap}", after]))
+    }
+    :other(:bytes(bytes)) => io.save(path, bytes)
+    :other(:near_miss(miss)) => io.save(path, miss.words)
+    :other(:link_to_page) => {
+      io.save("kept/copy.svg", page)
+      file_details.make_symlink("copy.svg", path)
+    }
+    :other(:link_to_nothing) => file_details.make_symlink("gone.svg", path)
+    :other(:empty_folder) => io.make_folders(path)
+    :other(:folder_with_page) => {
+      io.make_folders(path)
+      io.save("{path}/key.svg", page)
+    }
+    :other(:pipe) => file_details.make_pipe(path, 0o644)
+  }
+}
+
+// Returns all that's in the folder, with the identity and the bytes of each.
+fn contents_of(folder: Path) -> List<(Text, io.Stat, List<u8>)> {
+  io
+    .walk(folder, _ => true)
+    .map(
+      entry => (
+        entry.name,
+        entry.stat,
+        if entry.stat.kind == :file { io.read(entry.path) } else { List<u8>() },
+      )
+    )
+}
+
+type Place = Int where 0 <= it < 6
+
+// Fills a folder, and checks that a small puzzle either takes the place of its pages, if that's all
+// that the six names hold, or else changes nothing.
+fn check_saving_over(occupants: Map<Place, Occupant>) {
+  with_tool(() => {
+    before = main_host().run_function(() => {
+      for place, occupant in occupants { put("kept/{six_names[place]}", occupant) }
+      contents_of("kept")
+    })
+
+    run = run_command("kept --seed 1 --beams 2 --year 2026")
+    after = main_host().run_function(() => contents_of("kept"))
+    if occupants.all((_, occupant) => occupant is :page(_, _, _)) {
+      expect run.exit_code == 0
+      expect after.map(entry => entry.0)
+        == ["key.svg", "notes.txt", "strips-1.svg", "worksheet.svg"]
+      expect pages_in("kept").count(page => page?.contains("no. 1-2-10") == true) == 3
+    } else {
+      expect after == before
+      expect run.exit_code == 1 and run.stdout == ""
+      expect run.stderr.ends_with("move it or choose another folder\n")
+      expect occupants.any(
+        (place, occupant) => occupant is :other(_) and run.stderr.contains(six_names[place])
+      )
+    }
+  })
+}
+
+test "whatever the six names hold, only pages are ever removed or replaced" (
+  occupants: List<(Place, Occupant)>,
+) with scenarios {
+  check_saving_over(Map.of_pairs(occupants))
+}
+
+test "each kind of thing that isn't a page stops a run, under each name" with scenarios {
+  kinds: List<Other> = [
+    :bytes([]),
+    :bytes([0xff, 0xfe]),
+    :link_to_page,
+    :link_to_nothing,
+    :empty_folder,
+    :folder_with_page,
+    :pipe,
+  ]
+  var occupants = Map<Place, Occupant>()
+  for place in 0..6 { occupants[place] = :page([], (7, 6, 10), []) }
+  occupants[each(0..6)] = :other(each(kinds + NearMiss.all.map(miss => Other.near_miss(miss))))
+  check_saving_over(occupants)
+}
+
+test "a page's number counts wherever it is, even just after a near miss" with scenarios {
+  before = concat([[0xe9], each(NearMiss.all).words])
+  check_saving_over(Map.of_pairs([(Place(0), Occupant.page(before, (0, 2, 8), [0xff]))]))
 }
 
 fn is_part_of(found: [Text?], whole: [Text?]) -> Bool {
