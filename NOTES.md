@@ -22,6 +22,7 @@ None.
    on the taped oak, and no piece fits under another. A ring is of the same kind on its piece as on
    the whole oak.
 10. **With `--rings N`, every beam that I cut out has exactly N rings.**
+11. **A run never removes or replaces anything that isn't a puzzle's page.**
 
 ## Other rules
 - An alignment meets the minimum overlap if the strips share at least that many rings, and every shared
@@ -61,6 +62,10 @@ None.
 - With three beams or more, their letters never run along the chain in either direction.
 - The children's bars are one colour for each tree. Only the key colours rings by their kind.
 - `--year` only moves the dates, and `--paper` only changes the margins. The rings stay the same.
-- Saving first removes worksheet.svg, key.svg and strips-1.svg to strips-4.svg from the folder, without
-  asking, so that no page of an earlier puzzle is left. It touches no other file. Two runs into one
-  folder take turns. A run that's cut short may leave pages missing, but never a mixture of two puzzles.
+- Saving looks at all six names, and then removes every page of an earlier puzzle before it writes one.
+  Two runs into one folder take turns. A run that's cut short may leave pages missing, but never a
+  mixture of two puzzles.
+- A file that can't be read stops the run like one that isn't a page. The message names just the first
+  that's in the way: worksheet.svg, key.svg, and then the sheets in order.
+- If another program takes a name that the puzzle needs during a run, its file stays, and the run stops
+  there with 1.

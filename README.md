@@ -24,6 +24,12 @@ The folder gets these pages, in place of any earlier puzzle's. Open them in a br
 | strips-1.svg, … | the children | the strips to cut out, five to a sheet, on up to four sheets. Print them all at the same scale |
 | key.svg | the teacher | the whole chain, each felling year, and the options that make this puzzle again. Of an ancient oak, it draws only the oldest piece |
 
+Under those six names, it only replaces or removes a puzzle's page, and does so without asking. A page
+is an ordinary file that contains `, puzzle no. ` and then three numbers joined by hyphens. Anything
+else under one of the names, even an empty file, a link or a folder, stops the run with nothing
+changed, whether or not the new puzzle needs that name. Move it, or choose another folder. **A page
+that you've edited is still replaced if it keeps its number,** so save your copy under another name.
+
 | Option | Default | Meaning |
 |-|-|-|
 | `--seed N` | random | which puzzle to make |
@@ -52,9 +58,12 @@ an ancient oak counts both as one taped strip and as its loose pieces.
 - The beams form one chain, back from the living oak, each ending in an earlier year than the tree
   before it. Neighbours share at least the minimum overlap, and any other two trees share less.
 
-**Proved,** for every puzzle that's made. These proofs are about the rings and their years. Reading
-the options, drawing the pages and saving them are only tested, and no proof says that a run finds a
-puzzle, finishes or can't panic.
+**Proved,** for every puzzle that's made. Apart from the first, these proofs are about the rings and
+their years. Reading the options and drawing the pages are only tested, and no proof says that a run
+finds a puzzle, finishes or can't panic.
+- A run never writes over a file. It only removes one after seeing that it's an ordinary file, and
+  finding a puzzle's number in it (src/main.stet). Recognising a number is only tested. If another
+  program changes a page between that look and its removal, the change is lost.
 - A ring is wide if it's at least four fifths of the widest on its strip, narrow if it's at most two
   fifths, and otherwise middling (src/strips.stet).
 - Take a child who only joins two strips if they share the minimum overlap, with no wide ring against
@@ -102,6 +111,8 @@ puzzle, finishes or can't panic.
   `--rings`, test/solve.py solves a puzzle from its SVG files alone, and compares its answers with the
   key. It also checks that no beam fits in a wrong place on an oak that's only partly taped.
 - That without `--rings`, the pages are as they were before it. test/run.sh pins two puzzles.
+- That anything but a page under one of the six names stops the run with nothing changed, and that a
+  file which is saved under a free name during a run is kept.
 - That saving leaves whole pages from one puzzle, despite a crash, a failing disk or a second run.
 
 The tests only estimate how wide words are, since that depends on the font. Nothing has been tried on

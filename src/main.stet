@@ -8,7 +8,7 @@ import ./forest {
 import ./key
 import ./page { Paper }
 import ./pieces { piece_count }
-import ./puzzle { Puzzle, Seed }
+import ./puzzle { Puzzle, Seed, has_puzzle_number }
 import ./sheets
 import ./solving
 import ./worksheet
@@ -52,21 +52,65 @@ fn pages_of(puzzle: Puzzle, plan: Plan, paper: Paper) -> List<Page> {
   pages
 }
 
+// What has a page's name, but mustn't be removed.
+type InTheWay = not_a_page(path: Text) | unreadable(io.Error)
+
+InTheWay is Shown {
+  fn text(self) -> LogLine {
+    match self {
+      :not_a_page(path) => "{path} isn't a puzzle's page"
+      :unreadable(cause) => "{cause}"
+    }
+  }
+}
+
 // Nothing is ever written over, so a file can only be lost by being removed. That's only done to
-// an ordinary file, after looking inside it.
-claim never uses files except [files.read, io.make_folders, io.lock, io.remove, io.sync_parent, io.save_new]
-claim before io.remove(removed, _) {
-  (any io.stat_no_follow(path) returned some(stat) { path == removed and stat.kind == :file })
-    and io.read(removed) returned _
+// an ordinary file in which a puzzle's number was found.
+claim never uses files except [
+  files.read,
+  io.make_folders,
+  io.lock,
+  io.remove,
+  io.sync_parent,
+  io.save_new,
+]
+
+claim before io.remove(removed, _) { was_seen_to_be_page(removed) }
+
+spec fn was_seen_to_be_page(file: Path) -> Bool {
+  (any io.stat_no_follow(path) returned some(stat) { path == file and stat.kind == :file })
+    and any io.read(path, _) returned contents { path == file and has_puzzle_number(contents) }
+}
+
+// Returns the pages that are in the folder. Fails if anything else has one of their names.
+fn earlier_pages(folder: Path) -> List<Path> {
+  claim if succeeds {
+    every page in result { was_seen_to_be_page(page) }
+  }
+
+  names = [worksheet_name, key_name] + List.filled_by(max_sheets, index => sheet_name(index + 1))
+  var found = List<Path>()
+  for name in names {
+    invariant every page in found { was_seen_to_be_page(page) }
+
+    path: Path = "{folder}/{name}"
+    stat = io.stat_no_follow(path) else continue
+    if stat.kind != :file { fail InTheWay.not_a_page("{path}") }
+    contents = io.read(path) catch e { fail InTheWay.unreadable(e) }
+    if not has_puzzle_number(contents) { fail InTheWay.not_a_page("{path}") }
+    found.push(path)
+  }
+
+  found
 }
 
 // An earlier puzzle's pages go first, so that even a run that's cut short never leaves a mixture.
 fn save(folder: Path, pages: [Page]) {
   io.make_folders(folder)
   _lock = io.lock("{folder}/")  // Two runs at once would mix their pages.
-  for name in [worksheet_name, key_name] { io.remove("{folder}/{name}") }
-  for number in 1..=max_sheets { io.remove("{folder}/{sheet_name(number)}") }
-  for page in pages { io.save("{folder}/{page.name}", page.svg) }
+  for path in earlier_pages(folder) { io.remove(path, durable: false) }
+  io.sync_parent("{folder}/{key_name}")  // This also covers what a killed run had removed.
+  for page in pages { io.save_new("{folder}/{page.name}", page.svg) }
 }
 
 // This year's ring may not have grown yet.
@@ -91,7 +135,13 @@ fn main() -> u8 {
     else return io.report(1, "timbers: found no fair puzzle for seed {seed}, so try another")
 
   pages = pages_of(puzzle, plan, options.paper)
-  save(options.folder.path(), pages) catch e { return io.report(1, "timbers: {e}") }
+  save(options.folder.path(), pages) catch e {
+    return match e {
+      InTheWay(other) => io.report(1, "timbers: {other}, so move it or choose another folder")
+      io.Error(reason) => io.report(1, "timbers: {reason}")
+    }
+  }
+
   Console.print("Saved {puzzle.label()}: {pages.map(page => page.name).join(", ")}")
   0
 }

@@ -1,5 +1,6 @@
 // These tests run the real main on a simulated machine.
 import file_details
+import sim
 import server/scenarios {
   CommandResult, check_concurrent, main_host, read_file, run_command, write_file,
 }
@@ -349,6 +350,35 @@ test "each kind of thing that isn't a page stops a run, under each name" with sc
 test "a page's number counts wherever it is, even just after a near miss" with scenarios {
   before = concat([[0xe9], each(NearMiss.all).words])
   check_saving_over(Map.of_pairs([(Place(0), Occupant.page(before, (0, 2, 8), [0xff]))]))
+}
+
+test "a file that can't be read may not be a page, so it stops the run too" with scenarios {
+  with_tool(() => {
+    write_file("kept/key.svg", "mine")
+    main_host().run_function(() => file_details.chmod("kept/key.svg", 0o200))
+    expect run_command("kept") == CommandResult {
+      exit_code: 1,
+      stderr: "timbers: \"kept/key.svg\": access is denied, so move it or choose another folder\n",
+    }
+
+    expect pages_in("kept") == [none, none, none, none, none, "mine"]
+  })
+}
+
+test "a file that I save under a free name during a run is kept" with scenarios {
+  name = each("key.svg", "strips-4.svg")
+  operation = each(1..=90)
+  with_tool(() => {
+    (_, mine) = sim.pause_at_file_operation(
+      operation,
+      1m,
+      () => run_command("kept --seed 1 --beams 2"),
+      _ => write_file("kept/{name}", "mine"),
+    )
+
+    if operation == 90 { expect mine is none }  // So no operation was left out.
+    if mine is not none { expect saved("kept/{name}") == "mine" }
+  })
 }
 
 fn is_part_of(found: [Text?], whole: [Text?]) -> Bool {

@@ -92,6 +92,30 @@ pub fn Puzzle.label(self) -> Text {
   "{@town}, puzzle no. {@seed}-{@beams.size}-{@chain.min_overlap}{oak}{length}"
 }
 
+// Whether a file has a label's ", puzzle no. " and three numbers joined by hyphens, as a page does.
+pub fn has_puzzle_number(contents: [u8]) -> Bool {
+  var rest = contents
+  while rest.cut_bytes(", puzzle no. ").1 is some(after) {
+    if starts_with_three_numbers(after) { return true }
+    rest = after
+  }
+
+  false
+}
+
+const digits = ascii_set("0123456789")
+
+fn starts_with_three_numbers(words: [u8]) -> Bool {
+  var at = 0
+  for number in 1..=3 {
+    end = words.skip(at, digits)
+    if end == at or (number < 3 and words.get(end) != '-') { return false }
+    at = end + 1
+  }
+
+  true
+}
+
 pub fn Beam.title(self) -> Text { "Beam {@letter}: the {@building}" }
 
 fn pick(edit rng: Rng, words: [Text]) -> Text { words[rng.below(words.size)] }

@@ -38,6 +38,16 @@ expect_text out 'strips-4.svg'
 expect_exit 0 timeout 10 "$PROGRAM" longest --seed 9223372036854775807 --beams 12 --overlap 8 --oak 400 --rings 54 --year 1000
 expect_text out '400-r54'
 
+# A link isn't followed out of the folder, and a pipe isn't waited for.
+mkdir linked piped
+ln -s ../first/key.svg linked/key.svg
+mkfifo piped/strips-4.svg
+for path in linked/key.svg piped/strips-4.svg; do
+  expect_exit 1 timeout 10 "$PROGRAM" "${path%/*}"
+  expect_text err "\"$path\" isn't a puzzle's page"
+  test "$(ls -A "${path%/*}")" = "${path#*/}"
+done
+
 expect_exit 2 "$PROGRAM" refused --beams 13
 expect_text err '--beams'
 test ! -e refused
