@@ -2,9 +2,9 @@
 import file_details
 import sim
 import server/scenarios {
-  CommandResult, check_concurrent, main_host, read_file, run_command, write_file,
+  CommandResult, check_concurrent, main_host, move_clock, read_file, run_command, write_file,
 }
-import ./printed { Mark, groups, marks_of }
+import ./printed { Mark, groups, marks_of, text_starting }
 import ./samples { invented, telling_plans }
 
 fn with_tool(scene: fn()) {
@@ -140,6 +140,32 @@ test "the options on the key make the same puzzle again" with scenarios {
 fn label_on(marks: [Mark]) -> Text {
   found = marks.first_where(mark => mark.words.contains("puzzle no.")) else panic("it has no label")
   found.words.cut_text(" · ").0
+}
+
+// This is README.md's recipe. If an answer came to depend on anything else, it would be incomplete.
+test "years later, the number and the oak's year on the strips make the same key again" (
+  seed: Seed,
+  plan: Plan,
+) with scenarios {
+  pages = pages_of(invented(seed, plan), plan, :a4)
+  sheet = marks_of(pages[1].svg)
+  (_, some(number)) = label_on(sheet).cut_text("puzzle no. ") else panic("it has a number")
+  var options = ""
+  for at, part in number.split('-').list() {
+    options += if part.strip_prefix("r") is some(rings) {
+      "--rings {rings} "
+    } else {
+      "{["--seed", "--beams", "--overlap", "--oak"][at]} {part} "
+    }
+  }
+
+  oak = groups(sheet, "strip")[0]
+  year = text_starting(oak, "Ring 0 grew in ").words.trim_prefix("Ring 0 grew in ")
+  with_tool(() => {
+    move_clock(3 * 366 * 24h)
+    expect run_command("again {options}--year {year}").exit_code == 0
+    for page in pages { expect saved("again/{page.name}") == page.svg }
+  })
 }
 
 test "an easy and a hard puzzle from one seed have different labels" with scenarios {
