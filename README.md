@@ -44,6 +44,12 @@ Every page and strip has the puzzle's number, so that two sets can be sorted out
 with `--seed 7 --beams 9 --overlap 8`, and no. 7-9-8-300 with `--oak 300` as well. `--rings 25` adds a
 last part, as in no. 7-9-8-r25 or no. 7-9-8-300-r25.
 
+**Making a puzzle again also needs `--year`, with the year that's printed on the living oak.** The
+number leaves it out, and the default changes every January. If the strips are no. 7-6-10, and the oak
+says "Ring 0 grew in 2025", this makes their key again, with a town that began in 1800:
+
+    tmp/main again --seed 7 --beams 6 --overlap 10 --year 2025
+
 It exits with 2 for a wrong option, and with 1 if it can't make or save the puzzle.
 
 ## How sure it is
@@ -110,6 +116,7 @@ finds a puzzle, finishes or can't panic.
 - For each number of beams and each overlap, with and without an ancient oak, and for each value of
   `--rings`, test/solve.py solves a puzzle from its SVG files alone, and compares its answers with the
   key. It also checks that no beam fits in a wrong place on an oak that's only partly taped.
+- That a puzzle's number and its oak's year make the same pages again. test/remake.sh runs the example.
 - That without `--rings`, the pages are as they were before it. test/run.sh pins two puzzles.
 - That anything but a page under one of the six names stops the run with nothing changed, and that a
   file which is saved under a free name during a run is kept.

@@ -15,6 +15,7 @@ import ./worksheet
 
 // Makes a tree-ring dating puzzle, and saves it in FOLDER as SVG pages to print.
 // For a chain that fits on a desk, try: timbers desk --rings 25
+// Making a puzzle again from its number also needs --year, with the year printed on the living oak.
 data Options {
   folder: cli.File,          // where to save the pages, in place of any earlier puzzle's
   seed: Seed?,               // which puzzle to make (default: a random one)
