@@ -73,6 +73,11 @@ test "the instructions give the method that's known to find the key's years" {
   )
 }
 
+test "the hardest puzzle warns that a short match can be luck" {
+  puzzle = invented(1, Plan { beams: 12, min_overlap: 8, sample_year: 2026 })
+  expect draw(puzzle, :a4).contains("Count them: a match of fewer than 8 rings can be luck.")
+}
+
 test "only with an ancient oak, the children tape it first, and say how long ago the town was lost" {
   ancient = words_of(marks_of(draw(sketched_ancient_puzzle(), :a4))).join(" ").replace("\u{a0}", "")
   usual = words_of(marks_of(worksheet_for(10))).join(" ").replace("\u{a0}", "")
