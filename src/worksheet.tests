@@ -2,7 +2,7 @@ import ./chain { Chain, Tree }
 import ./forest { MinOverlap, Plan }
 import ./printed { groups, marks_of, text_starting, words_of }
 import ./puzzle { Beam }
-import ./samples { invented, sketched_ancient_puzzle }
+import ./samples { invented, sketched_ancient_puzzle, telling_plans }
 import ./strips { compare, shared_rings }
 
 test "the example obeys the instructions, whatever the overlap" {
@@ -76,6 +76,29 @@ test "the instructions give the method that's known to find the key's years" {
 test "the hardest puzzle warns that a short match can be luck" {
   puzzle = invented(1, Plan { beams: 12, min_overlap: 8, sample_year: 2026 })
   expect draw(puzzle, :a4).contains("Count them: a match of fewer than 8 rings can be luck.")
+}
+
+test "every step about matching has the puzzle's own minimum, and says why to count" (
+  seed: u32,
+  plan: Plan,
+) {
+  said = words_of(marks_of(draw(invented(seed, plan), :a4))).join(" ").replace("\u{a0}", "")
+  expect said.contains(
+    "3. Look for a place where at least {plan.min_overlap} rings overlap, and all of them match: wide with wide, narrow with narrow. If there isn't one, try another beam. Count them: a match of fewer than {plan.min_overlap} rings can be luck. 4. Read"
+  )
+}
+
+test "the left column's lines are full size and 5 mm apart, with 10 mm before a heading" {
+  marks = marks_of(draw(invented(1, each(telling_plans)), :a4))
+  title = text_starting(marks, "The lost town")
+  column = marks.filter(mark => mark.shape == :text and mark.left == title.left)
+  [.., last_line, footer] = column else panic("it has words")
+  expect footer.bottom - last_line.bottom >= 70.0
+  for at in 2..column.size - 1 {  // The title and the first heading have nothing above them.
+    is_heading = column[at].font_size == 44.0
+    expect is_heading or column[at].font_size == 36.0
+    expect column[at].bottom - column[at - 1].bottom >= if is_heading { 100.0 } else { 50.0 }
+  }
 }
 
 test "only with an ancient oak, the children tape it first, and say how long ago the town was lost" {
