@@ -51,6 +51,8 @@ None.
   title, in type of at least 2.5 mm. The year or its blank keeps its size, with nothing above the blank.
 - With `--rings N`, the puzzle's number ends in `-r` and N, after any ancient oak's rings.
 - The key marks every fifth year if it draws fewer than 50.
+- The worksheet's step 3 ends "Count them: a match of fewer than N rings can be luck.", where N is the
+  puzzle's minimum overlap.
 - With an ancient oak, the worksheet has the children tape it first and start at its oldest end. It
   asks how many years before the oak's ring 0 the last building went up, and the key answers.
 - The key draws only an ancient oak's oldest piece, ending in a break, and says how many rings follow,

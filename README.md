@@ -59,7 +59,8 @@ and replaces the years that mislead. It draws nothing until the chain passes a f
 is proved to pass a chain if, and only if, these three rules hold (src/chain.stet). In the first two,
 an ancient oak counts both as one taped strip and as its loose pieces.
 - Wherever two strips are wrongly laid together, with at least the minimum overlap, three or more
-  rings differ, and a wide ring meets a narrow one. A shorter wrong overlap may match perfectly.
+  rings differ, and a wide ring meets a narrow one. A shorter wrong overlap may match perfectly, so the
+  worksheet tells the children to count.
 - Rings of the same year are of the same kind on every strip: wide, middling or narrow.
 - The beams form one chain, back from the living oak, each ending in an earlier year than the tree
   before it. Neighbours share at least the minimum overlap, and any other two trees share less.
@@ -111,13 +112,14 @@ finds a puzzle, finishes or can't panic.
     colours. Sorting three beams by building, length or tallest bar is no better than a guess.
   - Nothing is in the margins. Every page and strip has its puzzle's number, and puzzles with
     different rings have different numbers.
-  - The worksheet's example fits in only one place, and comes out right by its own instructions.
+  - The worksheet's example fits in only one place, and comes out right by its own instructions. Its
+    step about matching warns that fewer rings than the puzzle's minimum can match by luck.
   - The key's legend, shading and year lines agree with its bars.
 - For each number of beams and each overlap, with and without an ancient oak, and for each value of
   `--rings`, test/solve.py solves a puzzle from its SVG files alone, and compares its answers with the
   key. It also checks that no beam fits in a wrong place on an oak that's only partly taped.
 - That a puzzle's number and its oak's year make the same pages again. test/remake.sh runs the example.
-- That without `--rings`, the pages are as they were before it. test/run.sh pins two puzzles.
+- That a puzzle's strips and key stay as they were. test/run.sh pins two puzzles.
 - That anything but a page under one of the six names stops the run with nothing changed, and that a
   file which is saved under a free name during a run is kept.
 - That saving leaves whole pages from one puzzle, despite a crash, a failing disk or a second run.

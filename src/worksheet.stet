@@ -23,13 +23,13 @@ pub fn draw(puzzle: Puzzle, paper: Paper) -> Text {
   document(paper, "The lost town of {puzzle.town}", "{puzzle.label()} · Worksheet", [
     text(content_width, 60, :body, "Name: ____________________________", :end),
     moved(0, 150, story(puzzle)),
-    moved(0, 420, section("Reading the rings", [
+    moved(0, 410, section("Reading the rings", [
       "A tree grows one ring a year: wide in a wet year, narrow in a dry one, or middling.",
       "Each bar on a strip is one ring, and the taller the bar, the wider the ring.",
       "Some trees grow faster than others, so match the pattern and not the heights.",
     ])),
-    moved(0, 690, section("Dating a beam", steps(puzzle))),
-    moved(0, 1260, example(min_overlap)),
+    moved(0, 670, section("Dating a beam", steps(puzzle))),
+    moved(0, 1280, example(min_overlap)),
     moved(right_column, 150, answer_table(puzzle)),
     moved(right_column, 1500, questions(puzzle)),
   ])
@@ -67,6 +67,7 @@ fn steps(puzzle: Puzzle) -> List<Text> {
     "2. Slide a beam's bark end along under the oak's oldest rings, a ring at a time.",
     "3. Look for a place where at least {puzzle.chain.min_overlap} rings overlap, and all of them match: wide",
     "\u{a0}\u{a0}\u{a0}\u{a0}with wide, narrow with narrow. If there isn't one, try another beam.",
+    "\u{a0}\u{a0}\u{a0}\u{a0}Count them: a match of fewer than {puzzle.chain.min_overlap} rings can be luck.",
     "4. Read the number of the ring above the beam's ring 0. Subtract it from the",
     "\u{a0}\u{a0}\u{a0}\u{a0}year of the upper strip's ring 0. That's when the beam's tree was felled!",
     "5. Tape the strips together. Now find the beam that fits under this one, and go on",

@@ -23,14 +23,18 @@ expect_text out 'puzzle no. 5-12-8'
 expect_exit 0 "$PROGRAM" again/deeper --seed 5 --beams 12 --overlap 8 --year 2026
 diff -r first again/deeper
 
-# These are the pages as they were before there was an --oak.
-cat first/*.svg | cksum > sum
-expect_text sum '457302362 301366'
+# These are the key and the strips as they were before there was an --oak.
+cat first/key.svg first/strips-*.svg | cksum > sum
+expect_text sum '904494169 288587'
 
 # And these as they were before there was a --rings.
 expect_exit 0 "$PROGRAM" ancient --seed 5 --oak 101 --year 2026
-cat ancient/*.svg | cksum > sum
-expect_text sum '988262782 180747'
+cat ancient/key.svg ancient/strips-*.svg | cksum > sum
+expect_text sum '4183165498 168097'
+
+cksum first/worksheet.svg ancient/worksheet.svg > sum
+expect_text sum '1494305864 12940 first'
+expect_text sum '4237690181 12812 ancient'
 
 expect_exit 0 timeout 10 "$PROGRAM" largest --seed 9223372036854775807 --beams 12 --overlap 8 --oak 400 --year 1000
 expect_text out 'strips-4.svg'
