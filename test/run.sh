@@ -42,6 +42,17 @@ expect_text out 'strips-4.svg'
 expect_exit 0 timeout 10 "$PROGRAM" longest --seed 9223372036854775807 --beams 12 --overlap 8 --oak 400 --rings 54 --year 1000
 expect_text out '400-r54'
 
+# These seeds' first weather is a dead end.
+expect_exit 0 timeout 10 "$PROGRAM" stuck --seed 67174 --beams 12 --overlap 8 --rings 54 --year 2026
+expect_text out 'Saved Otterwick, puzzle no. 67174-12-8-r54: worksheet.svg, strips-1.svg, strips-2.svg, strips-3.svg, key.svg'
+expect_exit 0 timeout 10 "$PROGRAM" stuck --seed 498567 --beams 12 --overlap 8 --rings 25 --year 2026
+expect_text out 'Saved Ferngate, puzzle no. 498567-12-8-r25: worksheet.svg, strips-1.svg, strips-2.svg, strips-3.svg, key.svg'
+
+# This one's takes 1,111 replacements, so starting again after 1,000 would change its rings.
+expect_exit 0 "$PROGRAM" slow --seed 13254 --beams 12 --overlap 8 --rings 25 --year 2026
+cat slow/key.svg slow/strips-*.svg | cksum > sum
+expect_text sum '1143524837 154459'
+
 # A link isn't followed out of the folder, and a pipe isn't waited for.
 mkdir linked piped
 ln -s ../first/key.svg linked/key.svg

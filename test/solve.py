@@ -192,3 +192,7 @@ for seed, (beam_rings, overlap) in enumerate(lengths):
 
 for beam_rings, overlap in itertools.product([25, 54], [8, 20]):
     check_options(f"--seed 1 --beams 12 --overlap {overlap} --year 1000", 12, 400, beam_rings)
+
+# These seeds' first weather is a dead end.
+for seed, beam_rings in [(67174, 54), (498567, 25)]:
+    check_options(f"--seed {seed} --beams 12 --overlap 8 --year 2026", 12, None, beam_rings)
