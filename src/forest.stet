@@ -80,6 +80,7 @@ spec fn is_planned_length(plan: Plan, link: Int, rings: Int) -> Bool {
 
 // Returns none if the search gives up, which it hasn't been seen to do.
 pub fn grow_chain(edit rng: Rng, plan: Plan) -> Chain? {
+  claim result is not none
   claim if result is some(chain) { chain.min_overlap == plan.min_overlap }
 
   // The chain is the one that was asked for. The limits here are the ones in NOTES.md.

@@ -36,6 +36,7 @@ pub data Puzzle {
 
 // The same seed and plan always give the same puzzle. Returns none if no fair chain was found.
 pub fn Puzzle.invent(seed: Seed, plan: Plan) -> Puzzle? {
+  claim result is not none
   claim if result is some(puzzle) { puzzle.chain.min_overlap == plan.min_overlap }
   claim if result is some(puzzle) {
     puzzle.chain.trees.size == plan.beams + 1
