@@ -23,6 +23,8 @@ None.
    the whole oak.
 10. **With `--rings N`, every beam that I cut out has exactly N rings.**
 11. **A run never removes or replaces anything that isn't a puzzle's page.**
+12. **A puzzle that I've printed can always be made again.** Its number and its oak's year give the
+    same answers and the same sheets of strips, whatever changes in the program.
 
 ## Other rules
 - An alignment meets the minimum overlap if the strips share at least that many rings, and every shared
@@ -57,7 +59,7 @@ None.
   asks how many years before the oak's ring 0 the last building went up, and the key answers.
 - The key draws only an ancient oak's oldest piece, ending in a break, and says how many rings follow,
   and up to which year. Its sums use the ring numbers on the pieces.
-- A seed names the same town, whatever the other options.
+- Every seed gives a puzzle with any allowed options, and names the same town with all of them.
 - Nothing on any page is within 10 mm of the paper's edge.
 - No more than three years in a row have the same weather.
 - No two trees in a puzzle grow at the same rate, and the fastest is nearly twice the slowest.

@@ -50,12 +50,13 @@ says "Ring 0 grew in 2025", this makes their key again, with a town that began i
 
     tmp/main again --seed 7 --beams 6 --overlap 10 --year 2025
 
-It exits with 2 for a wrong option, and with 1 if it can't make or save the puzzle.
+It exits with 2 for a wrong option, and with 1 if it can't save the puzzle.
 
 ## How sure it is
 
 **Checked on every run.** The program invents the weather, tests every alignment of every two strips,
-and replaces the years that mislead. It draws nothing until the chain passes a final check. That check
+and replaces the years that mislead. It draws nothing until the chain passes a final check, and starts
+again with new weather as often as that takes, so it never gives up on a seed. That check
 is proved to pass a chain if, and only if, these three rules hold (src/chain.stet). In the first two,
 an ancient oak counts both as one taped strip and as its loose pieces.
 - Wherever two strips are wrongly laid together, with at least the minimum overlap, three or more
@@ -67,7 +68,7 @@ an ancient oak counts both as one taped strip and as its loose pieces.
 
 **Proved,** for every puzzle that's made. Apart from the first, these proofs are about the rings and
 their years. Reading the options and drawing the pages are only tested, and no proof says that a run
-finds a puzzle, finishes or can't panic.
+finishes or can't panic.
 - A run never writes over a file. It only removes one after seeing that it's an ordinary file, and
   finding a puzzle's number in it (src/main.stet). Recognising a number is only tested. If another
   program changes a page between that look and its removal, the change is lost.
@@ -95,9 +96,7 @@ finds a puzzle, finishes or can't panic.
   src/page.stet).
 
 **Only tested:**
-- That the search finds a puzzle. Very rarely it gives up, and asks for another seed. With 12 beams,
-  an overlap of 8 and `--rings`, that happened twice in about 160,000 runs (see REVIEWS.md). The
-  slowest run seen took 2.5 s.
+- That the search ends, and within a few seconds, even for two seeds whose first weather is a dead end.
 - That the default puzzle spans two centuries.
 - That overlaps vary, that the finished strips show their different rates, that wet years give wide
   rings, that no ring is a close call between two kinds, and that no weather lasts over three years.

@@ -50,13 +50,14 @@ const max_quirk = 2
 
 const max_replaced_years = 3
 
-// The hardest plan, with 12 beams, an overlap of 8 and the oldest oak, takes several hundred.
-const max_replacements = 20_000
-
-// Loose pieces have many more ends to tell apart, and about one such search in 300 reaches a dead
-// end, where any change makes things worse. So with an ancient oak, it starts again after this
-// many.
+// A search can reach a dead end, where any change makes things worse, so it starts again after this
+// many replacements. The hardest plan, with 12 beams, an overlap of 8 and the oldest oak, usually
+// takes several hundred.
 const replacements_before_restart = 1000
+
+// Without an ancient oak, the first weather gets longer. Changing either limit would give some
+// puzzles that are already printed other rings.
+const replacements_for_young_oak = 20_000
 
 // What's fixed about a tree, whatever the weather. It has a quirk for each of its rings.
 data Sample { first_year: Year, rate: Int, quirks: List<Int> }
@@ -78,35 +79,29 @@ spec fn is_planned_length(plan: Plan, link: Int, rings: Int) -> Bool {
   }
 }
 
-// Returns none if the search gives up, which it hasn't been seen to do.
-pub fn grow_chain(edit rng: Rng, plan: Plan) -> Chain? {
-  claim result is not none
-  claim if result is some(chain) { chain.min_overlap == plan.min_overlap }
-
+// Tries new weather until the chain is fair. That isn't proved to end, but nearly every try works.
+pub fn grow_chain(edit rng: Rng, plan: Plan) -> Chain {
   // The chain is the one that was asked for. The limits here are the ones in NOTES.md.
-  claim if result is some(chain) {
-    chain.trees.size == plan.beams + 1 and chain.trees[0].last_year() == plan.sample_year
-  }
-
-  claim if result is some(chain) {
-    every i, tree in chain.trees { is_planned_length(plan, i, tree.strip.widths.size) }
-  }
-
-  claim if result is some(chain) {
-    every i in 1..chain.trees.size {
-      plan.min_overlap <= shared_years(chain.trees[i - 1], chain.trees[i]) <= plan.min_overlap + 7
-    }
+  claim result.min_overlap == plan.min_overlap
+  claim result.trees.size == plan.beams + 1 and result.trees[0].last_year() == plan.sample_year
+  claim every i, tree in result.trees { is_planned_length(plan, i, tree.strip.widths.size) }
+  claim every i in 1..result.trees.size {
+    plan.min_overlap <= shared_years(result.trees[i - 1], result.trees[i]) <= plan.min_overlap + 7
   }
 
   samples = cut_samples(edit rng, plan)
-  replacements = if plan.oak_rings is none { max_replacements } else { replacements_before_restart }
-  for _ in 0..max_replacements / replacements {
+  var replacements = if plan.oak_rings is none {
+    replacements_for_young_oak
+  } else {
+    replacements_before_restart
+  }
+
+  loop {
     var weather = Weather.invent(edit rng, samples[plan.beams].first_year, plan.sample_year)
     replace_misleading_stretches(edit rng, edit weather, samples, plan.min_overlap, replacements)
     if Chain.checked(grow(samples, weather), plan.min_overlap) is some(chain) { return chain }
+    replacements = replacements_before_restart
   }
-
-  none
 }
 
 // If the overlaps at a beam's two ends had the minimum overlap in common, its two neighbours would

@@ -3,7 +3,7 @@ import ./samples { invented }
 
 fn chain_for(seed: Int, plan: Plan) -> Chain {
   var rng = random.new(seed)
-  grow_chain(edit rng, plan) else panic("the search gave up")
+  grow_chain(edit rng, plan)
 }
 
 const usual = Plan { beams: 6, min_overlap: 10, sample_year: 2026 }
@@ -150,7 +150,7 @@ test "the first weather nearly always misleads, until stretches of it are replac
     samples = cut_samples(edit rng, usual)
     var weather = Weather.invent(edit rng, samples[6].first_year, 2026)
     if not misleading_alignments(grow(samples, weather), 10).is_empty() { misled += 1 }
-    replace_misleading_stretches(edit rng, edit weather, samples, 10, max_replacements)
+    replace_misleading_stretches(edit rng, edit weather, samples, 10, replacements_for_young_oak)
     expect misleading_alignments(grow(samples, weather), 10).is_empty()
   }
 

@@ -133,8 +133,6 @@ fn main() -> u8 {
   }
 
   puzzle = Puzzle.invent(seed, plan)
-    else return io.report(1, "timbers: found no fair puzzle for seed {seed}, so try another")
-
   pages = pages_of(puzzle, plan, options.paper)
   save(options.folder.path(), pages) catch e {
     return match e {

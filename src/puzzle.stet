@@ -34,40 +34,30 @@ pub data Puzzle {
   beam_rings: BeamRings? = none,
 }
 
-// The same seed and plan always give the same puzzle. Returns none if no fair chain was found.
-pub fn Puzzle.invent(seed: Seed, plan: Plan) -> Puzzle? {
-  claim result is not none
-  claim if result is some(puzzle) { puzzle.chain.min_overlap == plan.min_overlap }
-  claim if result is some(puzzle) {
-    puzzle.chain.trees.size == plan.beams + 1
-      and puzzle.chain.trees[0].last_year() == plan.sample_year
-  }
+// The same seed and plan always give the same puzzle.
+pub fn Puzzle.invent(seed: Seed, plan: Plan) -> Puzzle {
+  claim result.chain.min_overlap == plan.min_overlap
+  claim result.chain.trees.size == plan.beams + 1
+    and result.chain.trees[0].last_year() == plan.sample_year
 
-  claim if result is some(puzzle) and plan.oak_rings is some(rings) {
-    puzzle.chain.trees[0].strip.widths.size == rings
-  }
+  claim if plan.oak_rings is some(rings) { result.chain.trees[0].strip.widths.size == rings }
 
   // Every beam has the rings that were asked for, and so has an oak that isn't ancient.
-  claim if result is some(puzzle) { puzzle.beam_rings == plan.beam_rings }
-  claim if result is some(puzzle) and plan.beam_rings is some(rings) {
-    (every link in 1..=plan.beams { puzzle.chain.trees[link].strip.widths.size == rings })
-      and (plan.oak_rings is not none or puzzle.chain.trees[0].strip.widths.size == rings)
+  claim result.beam_rings == plan.beam_rings
+  claim if plan.beam_rings is some(rings) {
+    (every link in 1..=plan.beams { result.chain.trees[link].strip.widths.size == rings })
+      and (plan.oak_rings is not none or result.chain.trees[0].strip.widths.size == rings)
   }
 
   // Each buried tree is exactly one beam, and their letters don't give the order away.
-  claim if result is some(puzzle) { puzzle.beams.size == plan.beams }
-  claim if result is some(puzzle) { has_each_link(puzzle.beams.map(beam => beam.link)) }
-  claim if result is some(puzzle) and plan.beams > 2 {
-    is_out_of_order(puzzle.beams.map(beam => beam.link))
-  }
-
-  claim if result is some(puzzle) {
-    every i, beam in puzzle.beams { Int(beam.letter) == Int('A') + i }
-  }
+  claim result.beams.size == plan.beams
+  claim has_each_link(result.beams.map(beam => beam.link))
+  claim if plan.beams > 2 { is_out_of_order(result.beams.map(beam => beam.link)) }
+  claim every i, beam in result.beams { Int(beam.letter) == Int('A') + i }
 
   var rng = random.new(seed)
   town = pick(edit rng, town_starts) + pick(edit rng, town_ends)
-  chain = try grow_chain(edit rng, plan)
+  chain = grow_chain(edit rng, plan)
   links = shuffled_links(edit rng, plan.beams)
   sites = rng.sample(buildings, plan.beams)
   beams = List.filled_by(plan.beams, i => Beam {

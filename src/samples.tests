@@ -21,9 +21,7 @@ pub const telling_plans: List<Plan> = [
   Plan { beams: 4, min_overlap: 10, sample_year: 2026, beam_rings: 54 },
 ]
 
-pub fn invented(seed: Seed, plan: Plan) -> Puzzle {
-  Puzzle.invent(seed, plan) else panic("the search gave up")
-}
+pub fn invented(seed: Seed, plan: Plan) -> Puzzle { Puzzle.invent(seed, plan) }
 
 // The oak grew from 1900 to 1999, and the beam's tree from 1866 to 1909.
 pub fn sketched_ancient_puzzle() -> Puzzle {
