@@ -183,3 +183,12 @@ test "a year at the very end of the timeline is written inside the page's margin
     expect 100.0 <= mark.inked().left and mark.inked().right <= 2794.0 - 100.0
   }
 }
+
+test "the Weaver's Loft's label keeps 10 mm from the edge in DejaVu Sans" {
+  plan = Plan { beams: 2, min_overlap: 17, sample_year: 2026, oak_rings: 150 }
+  marks = marks_of(draw(invented(898_160, plan), :letter, ""))
+  label = text_starting(marks, "Beam B: the Weaver's Loft, felled 1897")
+  length = 794.0  // In that font.
+  left = if label.anchor == "end" { label.left - length } else { label.left }
+  expect 100.0 <= left and left + length <= 2794.0 - 100.0
+}
