@@ -19,6 +19,10 @@ const max_row_height = 260
 // A short chain is drawn no wider than this for each year, which leaves room beside it for labels.
 const max_year_width = 20
 
+// The widest label is "Beam H: the Weaver's Loft, felled 1897", which is 797 long in DejaVu Sans.
+const label_width = 810
+const label_gap = 20
+
 // A year's label is centred on its line, so half of one can stick out at each end of the timeline.
 const year_label_width = 70
 const max_timeline_width = content_width - year_label_width
@@ -46,6 +50,10 @@ fn drawn_part(puzzle: Puzzle, link: Size) -> read Tree {
 data Timeline { first_year: Int, years: Int, width: Int }
 
 fn Timeline.new(puzzle: Puzzle) -> Timeline {
+  claim every link in 0..puzzle.chain.trees.size {
+    result.has_room_for_labels(drawn_part(puzzle, link))
+  }
+
   first_year =
     puzzle.chain.trees.map(tree => Int(tree.first_year)).min() else panic("a chain has trees")
   years = drawn_part(puzzle, 0).last_year() - first_year + 1
@@ -55,6 +63,10 @@ fn Timeline.new(puzzle: Puzzle) -> Timeline {
 // The left edge of a year's slot.
 fn Timeline.x(self, year: Int) -> Int {
   (content_width - @width) / 2 + (year - @first_year) * @width / @years
+}
+
+fn Timeline.has_room_for_labels(self, tree: Tree) -> Bool {
+  max(@x(tree.first_year), content_width - @x(tree.last_year() + 1)) >= label_gap + label_width
 }
 
 // `remake` is the options that make this puzzle again.
@@ -183,7 +195,7 @@ fn labels(puzzle: Puzzle, link: Size, timeline: Timeline) -> Html {
   left = timeline.x(tree.first_year)
   right = timeline.x(tree.last_year() + 1)
   fits_on_left = left > content_width - right
-  x = if fits_on_left { left - 20 } else { right + 20 }
+  x = if fits_on_left { left - label_gap } else { right + label_gap }
   anchor: page.Anchor = if fits_on_left { :end } else { :start }
   (upper, lower) = if link == 0 and puzzle.chain.has_ancient_oak() {
     ancient_oak_notes(puzzle)

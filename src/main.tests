@@ -4,7 +4,9 @@ import sim
 import server/scenarios {
   CommandResult, check_concurrent, main_host, move_clock, read_file, run_command, write_file,
 }
+import ./fonts { Font }
 import ./printed { Mark, groups, marks_of, text_starting }
+import ./puzzle { Beam }
 import ./samples { invented, telling_plans }
 
 fn with_tool(scene: fn()) {
@@ -490,6 +492,43 @@ test "every page prints at its true size, with nothing within 10 mm of an edge" 
       expect 100.0 <= mark.top and mark.bottom <= height - 100.0
       expect mark.colour != "white" or mark.words == "BARK"
     }
+  }
+}
+
+fn expect_margins_in_each_font(puzzle: Puzzle, plan: Plan) {
+  for page in pages_of(puzzle, plan, :letter) {  // It's the narrower paper.
+    for words in marks_of(page.svg).filter(mark => mark.shape == :text) {
+      for font in Font.all {
+        inked = words.inked_in(font)
+        expect 100.0 <= inked.left and inked.right <= 2794.0 - 100.0
+      }
+    }
+  }
+}
+
+test "in each font, every page's words keep 10 mm from the sides" (seed: Seed, plan: Plan) {
+  expect_margins_in_each_font(invented(seed, plan), plan)
+}
+
+test "in each font, the longest seed's words keep 10 mm from the sides" {
+  plan = each(telling_plans)
+  puzzle = Puzzle { ..invented(Int.max_value(), plan), town: "Bramblehaven" }
+  expect_margins_in_each_font(puzzle, plan)
+}
+
+// The fewer the beams, the wider each is drawn on the key, and the less room is left beside it.
+test "in each font, the widest label keeps 10 mm from the sides of a short chain's key" (
+  seed: Seed,
+  plan: Plan,
+) {
+  for beams in 2..=4 {
+    short = Plan { ..plan, beams }
+    var puzzle = invented(seed, short)
+    for edit beam in puzzle.beams {
+      beam = Beam { ..beam, letter: 'H', building: "Weaver's Loft" }
+    }
+
+    expect_margins_in_each_font(puzzle, short)
   }
 }
 

@@ -1,5 +1,6 @@
 // Reads an SVG page back as the marks that a printer would put on the paper. It shares no code with
 // the drawing, and panics at any element, attribute or transform whose effect it doesn't know.
+import ./fonts { Font }
 
 pub type Shape = rect | line | text
 
@@ -14,6 +15,7 @@ pub data Mark {
   colour: Text,
   words: Text,
   font_size: F64,
+  is_bold: Bool,
   set_length: F64?,  // How long a text is made to be, whatever its font.
   anchor: Text,
   is_turned: Bool,
@@ -45,6 +47,11 @@ pub fn Mark.inked(self) -> Mark {
   }
 
   Mark { ..self, left, right: left + length, top: @bottom - 0.7 * @font_size }
+}
+
+// The same, with each letter as wide as it is in this font.
+pub fn Mark.inked_in(self, font: Font) -> Mark {
+  Mark { ..self, set_length: @set_length else font.length_of(@words, @font_size, @is_bold) }.inked()
 }
 
 // Returns the marks in the order that they're painted.
@@ -170,6 +177,7 @@ fn mark_of(tag: Tag, words: Str, frame: Frame) -> Mark {
     colour: tag.get(if shape == :line { "stroke" } else { "fill" }),
     words: words.trim().replace("&#39;", "'"),
     font_size: frame.down * tag.length("font-size"),
+    is_bold: tag.get("font-weight") == "bold",
     set_length: tag.attributes.get("textLength").map(length => frame.across * number(length)),
     anchor: tag.get("text-anchor"),
     is_turned: tag.get("transform").contains("rotate"),
