@@ -60,7 +60,8 @@ None.
 - The key draws only an ancient oak's oldest piece, ending in a break, and says how many rings follow,
   and up to which year. Its sums use the ring numbers on the pieces.
 - Every seed gives a puzzle with any allowed options, and names the same town with all of them.
-- Nothing on any page is within 10 mm of the paper's edge.
+- A short chain's key is drawn narrower where it has to be, so that each tree has 81 mm beside it for
+  its labels. They keep their size.
 - No more than three years in a row have the same weather.
 - No two trees in a puzzle grow at the same rate, and the fastest is nearly twice the slowest.
 - With three beams or more, their letters never run along the chain in either direction.

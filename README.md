@@ -24,6 +24,10 @@ The folder gets these pages, in place of any earlier puzzle's. Open them in a br
 | strips-1.svg, … | the children | the strips to cut out, five to a sheet, on up to four sheets. Print them all at the same scale |
 | key.svg | the teacher | the whole chain, each felling year, and the options that make this puzzle again. Of an ancient oak, it draws only the oldest piece |
 
+Nothing on any page is within 10 mm of the paper's edge. That promise covers Helvetica, Arial,
+Liberation Sans and DejaVu Sans. The pages ask for Helvetica or Arial, and a computer that has neither
+picks a font of its own. Any other may be wider, so look at the print preview.
+
 Under those six names, it only replaces or removes a puzzle's page, and does so without asking. A page
 is an ordinary file that contains `, puzzle no. ` and then three numbers joined by hyphens. Anything
 else under one of the names, even an empty file, a link or a folder, stops the run with nothing
@@ -94,6 +98,8 @@ finishes or can't panic.
   its own rings. The oak's ring numbers start at 0 and run on from piece to piece (src/sheets.stet).
 - Either paper has room for five of the longest strips, inside 10 mm margins (src/sheets.stet,
   src/page.stet).
+- The key's timeline leaves 81 mm for labels beside each tree (src/key.stet). That they're put there,
+  and fit, is only tested.
 
 **Only tested:**
 - That the search ends, and within a few seconds, even for two seeds whose first weather is a dead end.
@@ -109,8 +115,8 @@ finishes or can't panic.
     and year are clear of each other and of the bars, and the blank has 20 by 5 mm to write in.
   - The children's pages have no beam's years, and no clue to the chain in their order, words or
     colours. Sorting three beams by building, length or tallest bar is no better than a guess.
-  - Nothing is in the margins. Every page and strip has its puzzle's number, and puzzles with
-    different rings have different numbers.
+  - Nothing is in the margins, in any of the four fonts. Every page and strip has its puzzle's number,
+    and puzzles with different rings have different numbers.
   - The worksheet's example fits in only one place, and comes out right by its own instructions. Its
     step about matching warns that fewer rings than the puzzle's minimum can match by luck.
   - The key's legend, shading and year lines agree with its bars.
@@ -123,5 +129,6 @@ finishes or can't panic.
   file which is saved under a free name during a run is kept.
 - That saving leaves whole pages from one puzzle, despite a crash, a failing disk or a second run.
 
-The tests only estimate how wide words are, since that depends on the font. Nothing has been tried on
-real paper, or with children.
+For the side margins, the tests add up each letter's width in DejaVu Sans and in Liberation Sans, which
+is made to have the widths of Helvetica and Arial. Elsewhere they only estimate how wide words are.
+Nothing has been tried on real paper, or with children.

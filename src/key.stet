@@ -16,7 +16,7 @@ const chart_drop = 154
 const chart_bottom = 1800
 const max_row_height = 260
 
-// A short chain is drawn no wider than this for each year, which leaves room beside it for labels.
+// A short chain is drawn no wider than this for each year.
 const max_year_width = 20
 
 // The widest label is "Beam H: the Weaver's Loft, felled 1897", which is 797 long in DejaVu Sans.
@@ -50,14 +50,20 @@ fn drawn_part(puzzle: Puzzle, link: Size) -> read Tree {
 data Timeline { first_year: Int, years: Int, width: Int }
 
 fn Timeline.new(puzzle: Puzzle) -> Timeline {
-  claim every link in 0..puzzle.chain.trees.size {
-    result.has_room_for_labels(drawn_part(puzzle, link))
-  }
+  claim result.has_room_for_labels(puzzle)
 
   first_year =
     puzzle.chain.trees.map(tree => Int(tree.first_year)).min() else panic("a chain has trees")
   years = drawn_part(puzzle, 0).last_year() - first_year + 1
-  Timeline { first_year, years, width: min(max_timeline_width, years * max_year_width) }
+  var timeline = Timeline {
+    first_year,
+    years,
+    width: min(max_timeline_width, years * max_year_width),
+  }
+
+  // A long tree in the middle of a short chain can leave too little room on both sides.
+  while not timeline.has_room_for_labels(puzzle) { timeline.width -= 1 }
+  timeline
 }
 
 // The left edge of a year's slot.
@@ -65,8 +71,11 @@ fn Timeline.x(self, year: Int) -> Int {
   (content_width - @width) / 2 + (year - @first_year) * @width / @years
 }
 
-fn Timeline.has_room_for_labels(self, tree: Tree) -> Bool {
-  max(@x(tree.first_year), content_width - @x(tree.last_year() + 1)) >= label_gap + label_width
+fn Timeline.has_room_for_labels(self, puzzle: Puzzle) -> Bool {
+  every link in 0..puzzle.chain.trees.size {
+    tree = drawn_part(puzzle, link)
+    max(@x(tree.first_year), content_width - @x(tree.last_year() + 1)) >= label_gap + label_width
+  }
 }
 
 // `remake` is the options that make this puzzle again.
