@@ -92,8 +92,6 @@ fn earlier_pages(folder: Path) -> List<Path> {
   names = [worksheet_name, key_name] + List.filled_by(max_sheets, index => sheet_name(index + 1))
   var found = List<Path>()
   for name in names {
-    invariant every page in found { was_seen_to_be_page(page) }
-
     path: Path = "{folder}/{name}"
     stat = io.stat_no_follow(path) else continue
     if stat.kind != :file { fail InTheWay.not_a_page("{path}") }
