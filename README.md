@@ -24,15 +24,15 @@ The folder gets these pages, in place of any earlier puzzle's. Open them in a br
 | strips-1.svg, … | the children | the strips to cut out, five to a sheet, on up to four sheets. Print them all at the same scale |
 | key.svg | the teacher | the whole chain, each felling year, and the options that make this puzzle again. Of an ancient oak, it draws only the oldest piece |
 
-Nothing on any page is within 10 mm of the paper's edge. That promise covers Helvetica, Arial,
-Liberation Sans and DejaVu Sans. The pages ask for Helvetica or Arial, and a computer that has neither
-picks a font of its own. Any other may be wider, so look at the print preview.
-
 Under those six names, it only replaces or removes a puzzle's page, and does so without asking. A page
 is an ordinary file that contains `, puzzle no. ` and then three numbers joined by hyphens. Anything
 else under one of the names, even an empty file, a link or a folder, stops the run with nothing
 changed, whether or not the new puzzle needs that name. Move it, or choose another folder. **A page
 that you've edited is still replaced if it keeps its number,** so save your copy under another name.
+
+Nothing on any page is within 10 mm of the paper's edge. That promise covers Helvetica, Arial,
+Liberation Sans and DejaVu Sans. The pages ask for Helvetica or Arial, and a computer that has neither
+picks a font of its own. Any other may be wider, so look at the print preview.
 
 | Option | Default | Meaning |
 |-|-|-|
@@ -60,9 +60,9 @@ It exits with 2 for a wrong option, and with 1 if it can't save the puzzle.
 
 **Checked on every run.** The program invents the weather, tests every alignment of every two strips,
 and replaces the years that mislead. It draws nothing until the chain passes a final check, and starts
-again with new weather as often as that takes, so it never gives up on a seed. That check
-is proved to pass a chain if, and only if, these three rules hold (src/chain.stet). In the first two,
-an ancient oak counts both as one taped strip and as its loose pieces.
+again with new weather as often as that takes, so it never gives up on a seed. That check is proved to
+pass a chain if, and only if, these three rules hold (src/chain.stet). In the first two, an ancient
+oak counts both as one taped strip and as its loose pieces.
 - Wherever two strips are wrongly laid together, with at least the minimum overlap, three or more
   rings differ, and a wide ring meets a narrow one. A shorter wrong overlap may match perfectly, so the
   worksheet tells the children to count.
@@ -70,12 +70,12 @@ an ancient oak counts both as one taped strip and as its loose pieces.
 - The beams form one chain, back from the living oak, each ending in an earlier year than the tree
   before it. Neighbours share at least the minimum overlap, and any other two trees share less.
 
-**Proved,** for every puzzle that's made. Apart from the first, these proofs are about the rings and
-their years. Reading the options and drawing the pages are only tested, and no proof says that a run
-finishes or can't panic.
+**Proved,** for every puzzle that's made. Reading the options and what's drawn on the pages are only
+tested, and no proof says that a run finishes or can't panic.
 - A run never writes over a file. It only removes one after seeing that it's an ordinary file, and
   finding a puzzle's number in it (src/main.stet). Recognising a number is only tested. If another
-  program changes a page between that look and its removal, the change is lost.
+  program changes a page between that look and its removal, the change is lost. Saving also clears
+  away the hidden, half-saved copy of a page that a killed run may have left.
 - A ring is wide if it's at least four fifths of the widest on its strip, narrow if it's at most two
   fifths, and otherwise middling (src/strips.stet).
 - Take a child who only joins two strips if they share the minimum overlap, with no wide ring against
@@ -103,6 +103,8 @@ finishes or can't panic.
 
 **Only tested:**
 - That the search ends, and within a few seconds, even for two seeds whose first weather is a dead end.
+  Those take up to a second. Of 60,000 other runs, half with 12 beams and an overlap of 8, every one
+  gave its puzzle in less.
 - That the default puzzle spans two centuries.
 - That overlaps vary, that the finished strips show their different rates, that wet years give wide
   rings, that no ring is a close call between two kinds, and that no weather lasts over three years.
@@ -124,7 +126,7 @@ finishes or can't panic.
   `--rings`, test/solve.py solves a puzzle from its SVG files alone, and compares its answers with the
   key. It also checks that no beam fits in a wrong place on an oak that's only partly taped.
 - That a puzzle's number and its oak's year make the same pages again. test/remake.sh runs the example.
-- That a puzzle's strips and key stay as they were. test/run.sh pins two puzzles.
+- That a puzzle's strips and answers stay as they were. test/run.sh pins three puzzles.
 - That anything but a page under one of the six names stops the run with nothing changed, and that a
   file which is saved under a free name during a run is kept.
 - That saving leaves whole pages from one puzzle, despite a crash, a failing disk or a second run.
