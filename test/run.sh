@@ -23,19 +23,6 @@ expect_text out 'puzzle no. 5-12-8'
 expect_exit 0 "$PROGRAM" again/deeper --seed 5 --beams 12 --overlap 8 --year 2026
 diff -r first again/deeper
 
-# These are the key and the strips as they were before there was an --oak.
-cat first/key.svg first/strips-*.svg | cksum > sum
-expect_text sum '904494169 288587'
-
-# And these as they were before there was a --rings.
-expect_exit 0 "$PROGRAM" ancient --seed 5 --oak 101 --year 2026
-cat ancient/key.svg ancient/strips-*.svg | cksum > sum
-expect_text sum '4183165498 168097'
-
-cksum first/worksheet.svg ancient/worksheet.svg > sum
-expect_text sum '1494305864 12940 first'
-expect_text sum '4237690181 12812 ancient'
-
 expect_exit 0 timeout 10 "$PROGRAM" largest --seed 9223372036854775807 --beams 12 --overlap 8 --oak 400 --year 1000
 expect_text out 'strips-4.svg'
 
@@ -48,10 +35,31 @@ expect_text out 'Saved Otterwick, puzzle no. 67174-12-8-r54: worksheet.svg, stri
 expect_exit 0 timeout 10 "$PROGRAM" stuck --seed 498567 --beams 12 --overlap 8 --rings 25 --year 2026
 expect_text out 'Saved Ferngate, puzzle no. 498567-12-8-r25: worksheet.svg, strips-1.svg, strips-2.svg, strips-3.svg, key.svg'
 
-# This one's takes 1,111 replacements, so starting again after 1,000 would change its rings.
-expect_exit 0 "$PROGRAM" slow --seed 13254 --beams 12 --overlap 8 --rings 25 --year 2026
-cat slow/key.svg slow/strips-*.svg | cksum > sum
-expect_text sum '1143524837 154459'
+# Takes a puzzle's options, the cksum of its key and strips, and the cksum of its worksheet.
+pin() {
+  expect_exit 0 "$PROGRAM" pinned $1
+  cat pinned/key.svg pinned/strips-*.svg | cksum > sum
+  cksum < pinned/worksheet.svg >> sum
+  printf '%s\n' "$2" "$3" | diff - sum || { echo "the pages of $1 have changed"; exit 1; }
+}
+
+# A printed puzzle can always be made again, so no change may alter these puzzles' strips or answers.
+# Guards a young oak and beams of varied lengths, whose strips have the plain top line.
+pin '--seed 5 --beams 12 --overlap 8 --year 2026' '904494169 288587' '1494305864 12940'
+
+# Guards an ancient oak's pieces, their tabs and their fitted top lines, and the key's break.
+pin '--seed 5 --oak 101 --year 2026' '4183165498 168097' '4237690181 12812'
+
+# Guards the two top lines of short strips, and the higher limit on a young oak's first try. That
+# try takes 1,111 replacements here, so the usual limit would cut it short.
+pin '--seed 13254 --beams 12 --overlap 8 --rings 25 --year 2026' '1143524837 154459' '2044200518 12961'
+
+# Guards the search's usual limit of 1,000 replacements, which this ancient oak's first try reaches.
+pin '--seed 398 --beams 12 --overlap 8 --oak 352 --year 1000' '1430411606 386661' '1460501224 13306'
+
+# Guards the higher limit of 20,000, which this young oak's first try reaches, and the fitted top
+# line of long strips with --rings.
+pin '--seed 67174 --beams 12 --overlap 8 --rings 54 --year 2026' '4221289202 302319' '2266677703 12961'
 
 # A link isn't followed out of the folder, and a pipe isn't waited for.
 mkdir linked piped
