@@ -50,15 +50,6 @@ const max_quirk = 2
 
 const max_replaced_years = 3
 
-// A search can reach a dead end, where any change makes things worse, so it starts again after this
-// many replacements. The hardest plan, with 12 beams, an overlap of 8 and the oldest oak, usually
-// takes several hundred.
-const replacements_before_restart = 1000
-
-// Without an ancient oak, the first weather gets longer. Changing either limit would give some
-// puzzles that are already printed other rings.
-const replacements_for_young_oak = 20_000
-
 // What's fixed about a tree, whatever the weather. It has a quirk for each of its rings.
 data Sample { first_year: Year, rate: Int, quirks: List<Int> }
 
@@ -79,7 +70,8 @@ spec fn is_planned_length(plan: Plan, link: Int, rings: Int) -> Bool {
   }
 }
 
-// Tries new weather until the chain is fair. That isn't proved to end, but nearly every try works.
+// Each try invents new weather and replaces its misleading stretches, until the chain is fair. That
+// isn't proved to end, but nearly every try works.
 pub fn grow_chain(edit rng: Rng, plan: Plan) -> Chain {
   // The chain is the one that was asked for. The limits here are the ones in NOTES.md.
   claim result.min_overlap == plan.min_overlap
@@ -90,18 +82,25 @@ pub fn grow_chain(edit rng: Rng, plan: Plan) -> Chain {
   }
 
   samples = cut_samples(edit rng, plan)
-  var replacements = if plan.oak_rings is none {
-    replacements_for_young_oak
-  } else {
-    replacements_before_restart
-  }
-
+  var is_first_try = true
   loop {
     var weather = Weather.invent(edit rng, samples[plan.beams].first_year, plan.sample_year)
-    replace_misleading_stretches(edit rng, edit weather, samples, plan.min_overlap, replacements)
+    limit = max_replacements(plan, is_first_try)
+    replace_misleading_stretches(edit rng, edit weather, samples, plan.min_overlap, limit)
     if Chain.checked(grow(samples, weather), plan.min_overlap) is some(chain) { return chain }
-    replacements = replacements_before_restart
+    is_first_try = false
   }
+}
+
+// A try can reach a dead end, where any change makes things worse, so it's given up after this many
+// replacements. The hardest plan, with 12 beams, an overlap of 8 and the oldest oak, usually takes
+// several hundred, so 1,000 is ample. A young oak's first try is allowed more only because some
+// printed puzzles were found that late.
+//
+// Neither limit can be raised or lowered. The next try's weather comes from the random numbers that
+// this one leaves, so a printed puzzle would get other rings. test/run.sh pins one for each limit.
+fn max_replacements(plan: Plan, is_first_try: Bool) -> Int {
+  if is_first_try and plan.oak_rings is none { 20_000 } else { 1000 }
 }
 
 // If the overlaps at a beam's two ends had the minimum overlap in common, its two neighbours would
@@ -194,10 +193,10 @@ fn replace_misleading_stretches(
   edit weather: Weather,
   samples: [Sample],
   min_overlap: MinOverlap,
-  replacements: Int,
+  limit: Int,
 ) {
   var misleading = misleading_alignments(with_loose_pieces(grow(samples, weather)), min_overlap)
-  for _ in 0..replacements {
+  for _ in 0..limit {
     target = rng.choice(misleading) else return
     proposed = with_stretch_replaced(edit rng, weather, target)
     remaining = misleading_alignments(with_loose_pieces(grow(samples, proposed)), min_overlap)

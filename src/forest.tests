@@ -32,6 +32,9 @@ test "an ancient oak gets a chain even if the first weather is a dead end" {
   expect invented(398, plan).chain.pieces.size == 8
 }
 
+// No pinned puzzle has two dead ends, so none guards the limit on a later try.
+expect max_replacements(Plan { ..usual, oak_rings: each(none, 300) }, false) == 1000
+
 test "with an oak of 300 rings, the last building is 283 to 290 years old" (seed: u32) {
   expect 283 <= 2026 - chain_for(seed, Plan { ..usual, oak_rings: 300 }).trees[1].last_year() <= 290
 }
@@ -150,7 +153,7 @@ test "the first weather nearly always misleads, until stretches of it are replac
     samples = cut_samples(edit rng, usual)
     var weather = Weather.invent(edit rng, samples[6].first_year, 2026)
     if not misleading_alignments(grow(samples, weather), 10).is_empty() { misled += 1 }
-    replace_misleading_stretches(edit rng, edit weather, samples, 10, replacements_for_young_oak)
+    replace_misleading_stretches(edit rng, edit weather, samples, 10, max_replacements(usual, true))
     expect misleading_alignments(grow(samples, weather), 10).is_empty()
   }
 
