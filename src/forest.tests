@@ -1,5 +1,5 @@
 import random
-import ./samples { invented }
+import ./puzzle { Puzzle }
 
 fn chain_for(seed: Int, plan: Plan) -> Chain {
   var rng = random.new(seed)
@@ -29,7 +29,7 @@ test "the hardest plan gets a chain" {
 
 test "an ancient oak gets a chain even if the first weather is a dead end" {
   plan = Plan { beams: 12, min_overlap: 8, sample_year: 1000, oak_rings: 352 }
-  expect invented(398, plan).chain.pieces.size == 8
+  expect Puzzle.invent(398, plan).chain.pieces.size == 8
 }
 
 // No pinned puzzle has two dead ends, so none guards the limit on a later try.

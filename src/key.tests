@@ -2,7 +2,7 @@ import ./chain { Chain }
 import ./forest { Plan }
 import ./printed { Mark, groups, marks_of, only_group, text_starting, words_of }
 import ./puzzle { Beam }
-import ./samples { invented, sketched_ancient_puzzle }
+import ./samples { sketched_ancient_puzzle }
 import ./sketches { sketch }
 
 test "the key of a tiny puzzle, worked by hand" {
@@ -53,7 +53,7 @@ test "the key of a small puzzle with an ancient oak, worked by hand" {
 }
 
 test "the key has every tree, and every beam's felling year" (seed: u32, plan: Plan) {
-  puzzle = invented(seed, plan)
+  puzzle = Puzzle.invent(seed, plan)
   key = draw(puzzle, :a4, "").replace("&#39;", "'")  // The Weaver's Loft is escaped.
   expect key.count("class='rings'") == plan.beams + 1
   for beam in puzzle.beams {
@@ -78,7 +78,7 @@ fn swatch(marks: [Mark], meaning: Str) -> Mark {
 }
 
 test "the legend's colours are the ones that the rings are drawn in" (seed: u32, plan: Plan) {
-  puzzle = invented(seed, plan)
+  puzzle = Puzzle.invent(seed, plan)
   marks = marks_of(draw(puzzle, :a4, ""))
   wide = swatch(marks, "Wide ring: a wet year").colour
   middling = swatch(marks, "Middling ring").colour
@@ -98,7 +98,7 @@ test "the legend's colours are the ones that the rings are drawn in" (seed: u32,
 }
 
 test "the shading covers just the rings that two neighbours share" (seed: u32, plan: Plan) {
-  puzzle = invented(seed, plan)
+  puzzle = Puzzle.invent(seed, plan)
   trees = puzzle.chain.trees
   marks = marks_of(draw(puzzle, :a4, ""))
   sample = swatch(marks, "Years that two strips share")
@@ -118,7 +118,7 @@ test "the shading covers just the rings that two neighbours share" (seed: u32, p
 }
 
 test "on paper, a year's line runs through the rings that grew in it" (seed: u32, plan: Plan) {
-  puzzle = invented(seed, plan)
+  puzzle = Puzzle.invent(seed, plan)
   marks = marks_of(draw(puzzle, :a4, ""))
   axis = only_group(marks, "axis")
   lines = axis.filter(mark => mark.shape == :line)
@@ -140,7 +140,7 @@ test "each tree's bars are to the key's one scale, and beside its own words" (
   seed: u32,
   plan: Plan,
 ) {
-  puzzle = invented(seed, plan)
+  puzzle = Puzzle.invent(seed, plan)
   rows = groups(marks_of(draw(puzzle, :a4, "")), "link")
   oak = puzzle.chain.trees[0].strip
   first_year = plan.sample_year - oak.size() + 1
@@ -179,14 +179,14 @@ test "a year at the very end of the timeline is written inside the page's margin
     (116_812, Plan { beams: 12, min_overlap: 10, sample_year: 2026 }),  // It starts in 1550.
     (28_528, Plan { beams: 6, min_overlap: 11, sample_year: 9260 }),
   )
-  for mark in only_group(marks_of(draw(invented(seed, plan), :letter, "")), "axis") {
+  for mark in only_group(marks_of(draw(Puzzle.invent(seed, plan), :letter, "")), "axis") {
     expect 100.0 <= mark.inked().left and mark.inked().right <= 2794.0 - 100.0
   }
 }
 
 test "the Weaver's Loft's label keeps 10 mm from the edge in DejaVu Sans" {
   plan = Plan { beams: 2, min_overlap: 17, sample_year: 2026, oak_rings: 150 }
-  marks = marks_of(draw(invented(898_160, plan), :letter, ""))
+  marks = marks_of(draw(Puzzle.invent(898_160, plan), :letter, ""))
   label = text_starting(marks, "Beam B: the Weaver's Loft, felled 1897")
   length = 794.0  // In that font.
   left = if label.anchor == "end" { label.left - length } else { label.left }

@@ -7,7 +7,7 @@ import server/scenarios {
 import ./fonts { Font }
 import ./printed { Mark, groups, marks_of, text_starting }
 import ./puzzle { Beam }
-import ./samples { invented, telling_plans }
+import ./samples { telling_plans }
 
 fn with_tool(scene: fn()) {
   scenarios.run(main, autostart: false, files: [("kept/notes.txt", "mine"), ("file", "")], scene)
@@ -92,7 +92,7 @@ test "--rings ends the puzzle's number, and takes no more sheets" with scenarios
 }
 
 test "each file holds its own page, for 6 beams and an overlap of 10 by default" with scenarios {
-  puzzle = invented(1, Plan { beams: 6, min_overlap: 10, sample_year: 2026 })
+  puzzle = Puzzle.invent(1, Plan { beams: 6, min_overlap: 10, sample_year: 2026 })
   with_tool(() => {
     expect run_command("out --seed 1 --year 2026").exit_code == 0
     expect saved("out/worksheet.svg") == worksheet.draw(puzzle, :a4)
@@ -149,7 +149,7 @@ test "years later, the number and the oak's year on the strips make the same key
   seed: Seed,
   plan: Plan,
 ) with scenarios {
-  pages = pages_of(invented(seed, plan), plan, :a4)
+  pages = pages_of(Puzzle.invent(seed, plan), plan, :a4)
   sheet = marks_of(pages[1].svg)
   (_, some(number)) = label_on(sheet).cut_text("puzzle no. ") else panic("it has a number")
   var options = ""
@@ -182,7 +182,7 @@ test "an easy and a hard puzzle from one seed have different labels" with scenar
 }
 
 test "every page and every strip has its puzzle's label" (seed: Seed, plan: Plan) {
-  puzzle = invented(seed, plan)
+  puzzle = Puzzle.invent(seed, plan)
   for page in pages_of(puzzle, plan, :a4) {
     marks = marks_of(page.svg)
     uncut = marks.filter(mark => not mark.groups.has("strip"))
@@ -485,7 +485,7 @@ test "every page prints at its true size, with nothing within 10 mm of an edge" 
     :letter => (`width="279.4mm" height="215.9mm" viewBox="0 0 2794 2159"`, 2794.0, 2159.0)
   }
 
-  for page in pages_of(invented(seed, plan), plan, paper) {
+  for page in pages_of(Puzzle.invent(seed, plan), plan, paper) {
     expect page.svg.contains(size)
     for mark in marks_of(page.svg)[1..].map(mark => mark.inked()) {  // The first is the paper.
       expect 100.0 <= mark.left and mark.right <= width - 100.0
@@ -507,12 +507,12 @@ fn expect_margins_in_each_font(puzzle: Puzzle, plan: Plan) {
 }
 
 test "in each font, every page's words keep 10 mm from the sides" (seed: Seed, plan: Plan) {
-  expect_margins_in_each_font(invented(seed, plan), plan)
+  expect_margins_in_each_font(Puzzle.invent(seed, plan), plan)
 }
 
 test "in each font, the longest seed's words keep 10 mm from the sides" {
   plan = each(telling_plans)
-  puzzle = Puzzle { ..invented(Int.max_value(), plan), town: "Bramblehaven" }
+  puzzle = Puzzle { ..Puzzle.invent(Int.max_value(), plan), town: "Bramblehaven" }
   expect_margins_in_each_font(puzzle, plan)
 }
 
@@ -523,7 +523,7 @@ test "in each font, the widest label keeps 10 mm from the sides of a short chain
 ) {
   for beams in 2..=4 {
     short = Plan { ..plan, beams }
-    var puzzle = invented(seed, short)
+    var puzzle = Puzzle.invent(seed, short)
     for edit beam in puzzle.beams {
       beam = Beam { ..beam, letter: 'H', building: "Weaver's Loft" }
     }
@@ -533,7 +533,7 @@ test "in each font, the widest label keeps 10 mm from the sides of a short chain
 }
 
 test "no bar or word is painted over" (seed: Seed, plan: Plan) {
-  for page in pages_of(invented(seed, plan), plan, :letter) {
+  for page in pages_of(Puzzle.invent(seed, plan), plan, :letter) {
     solid = marks_of(page.svg)
       .filter(mark => mark.shape != :line and mark.colour != "none")
       .map(mark => mark.inked())
@@ -547,7 +547,7 @@ test "no bar or word is painted over" (seed: Seed, plan: Plan) {
 
 test "the longest seed's words stay apart, on their strips and out of the margins" {
   plan = each(telling_plans)
-  for page in pages_of(invented(Int.max_value(), plan), plan, :letter) {
+  for page in pages_of(Puzzle.invent(Int.max_value(), plan), plan, :letter) {
     marks = marks_of(page.svg).map(mark => mark.inked())
     words = marks.filter(mark => mark.shape == :text)
     for at, mark in words {
@@ -562,7 +562,7 @@ test "the longest seed's words stay apart, on their strips and out of the margin
 }
 
 test "the paper only changes the margins" (seed: Seed, plan: Plan) {
-  puzzle = invented(seed, plan)
+  puzzle = Puzzle.invent(seed, plan)
   on_letter = pages_of(puzzle, plan, :letter)
   for at, page in pages_of(puzzle, plan, :a4) {
     a4 = marks_of(page.svg)[1..]

@@ -1,6 +1,4 @@
-fn oak_with(rings: Size) -> Tree {
-  Tree { first_year: 1500, strip: Strip(List.filled_by(rings, ring => 1 + ring * 7 % 199)) }
-}
+import ./samples { oak_with }
 
 fn lengths(rings: Size) -> List<Size> {
   pieces_of(oak_with(rings)).map(piece => piece.strip.size())
@@ -25,7 +23,7 @@ test "end to end, the pieces have each of the oak's rings once, in its own year"
     oak = oak_with(rings)
     var taped = List<Int>()
     for _, piece in reverse pieces_of(oak) {
-      expect piece.first_year == 1500 + taped.size
+      expect piece.first_year == oak.first_year + taped.size
       for width in piece.strip.widths { taped.push(width) }
     }
 

@@ -1,11 +1,10 @@
 import ./forest { OakRings }
-import ./samples { invented }
 
 test "each buried tree is one beam, with a letter and a building of its own" (
   seed: Seed,
   plan: Plan,
 ) {
-  beams = invented(seed, plan).beams
+  beams = Puzzle.invent(seed, plan).beams
   expect beams.map(beam => Int(beam.link)).sorted() == List.filled_by(plan.beams, i => Int(i + 1))
   expect Set.of(beams.map(beam => beam.letter)).size == plan.beams
   expect Set.of(beams.map(beam => beam.building)).size == plan.beams
@@ -33,7 +32,7 @@ type Clue = letter | building | length | tallest_bar
 
 test "sorting the beams by anything but their pattern is no better than a guess" {
   plan = Plan { beams: 3, min_overlap: 20, sample_year: 2026 }
-  puzzles = List.filled_by(240, seed => invented(seed, plan))
+  puzzles = List.filled_by(240, seed => Puzzle.invent(seed, plan))
   for clue in Clue.all {
     var counts = Map<List<Size>, Int>()
     for puzzle in puzzles { counts.increment(links_by(puzzle, clue)) }
@@ -50,9 +49,9 @@ test "sorting the beams by anything but their pattern is no better than a guess"
 
 test "a seed repeats its puzzle, and another seed doesn't" {
   plan = Plan { beams: 6, min_overlap: 10, sample_year: 2026 }
-  rings = invented(7, plan).chain.living_tree().strip.widths
-  expect invented(7, plan).chain.living_tree().strip.widths == rings
-  expect invented(8, plan).chain.living_tree().strip.widths != rings
+  rings = Puzzle.invent(7, plan).chain.living_tree().strip.widths
+  expect Puzzle.invent(7, plan).chain.living_tree().strip.widths == rings
+  expect Puzzle.invent(8, plan).chain.living_tree().strip.widths != rings
 }
 
 test "an ancient oak adds a part to the puzzle's number, and keeps its town" (
@@ -60,8 +59,8 @@ test "an ancient oak adds a part to the puzzle's number, and keeps its town" (
   rings: OakRings,
 ) {
   plan = Plan { beams: 2, min_overlap: 20, sample_year: 2026 }
-  expect invented(seed, Plan { ..plan, oak_rings: rings }).label()
-    == "{invented(seed, plan).label()}-{rings}"
+  expect Puzzle.invent(seed, Plan { ..plan, oak_rings: rings }).label()
+    == "{Puzzle.invent(seed, plan).label()}-{rings}"
 }
 
 test "a set length adds a last part to the puzzle's number, and keeps its town" (
@@ -70,8 +69,8 @@ test "a set length adds a last part to the puzzle's number, and keeps its town" 
   rings: BeamRings,
 ) {
   plan = Plan { beams: 2, min_overlap: 20, sample_year: 2026, oak_rings }
-  expect invented(seed, Plan { ..plan, beam_rings: rings }).label()
-    == "{invented(seed, plan).label()}-r{rings}"
+  expect Puzzle.invent(seed, Plan { ..plan, beam_rings: rings }).label()
+    == "{Puzzle.invent(seed, plan).label()}-r{rings}"
 }
 
 fn rings_of(puzzle: Puzzle) -> List<List<Int>> {
@@ -83,15 +82,15 @@ test "puzzles with the same label have the same strips, whatever options made th
   plan: Plan,
   other: Plan,
 ) {
-  puzzle = invented(seed, plan)
+  puzzle = Puzzle.invent(seed, plan)
   for twin in [
-    invented(seed / 2, plan),
-    invented(seed, other),
-    invented(seed, Plan { ..plan, beams: other.beams }),
-    invented(seed, Plan { ..plan, min_overlap: other.min_overlap }),
-    invented(seed, Plan { ..plan, sample_year: other.sample_year }),
-    invented(seed, Plan { ..plan, oak_rings: other.oak_rings }),
-    invented(seed, Plan { ..plan, beam_rings: other.beam_rings }),
+    Puzzle.invent(seed / 2, plan),
+    Puzzle.invent(seed, other),
+    Puzzle.invent(seed, Plan { ..plan, beams: other.beams }),
+    Puzzle.invent(seed, Plan { ..plan, min_overlap: other.min_overlap }),
+    Puzzle.invent(seed, Plan { ..plan, sample_year: other.sample_year }),
+    Puzzle.invent(seed, Plan { ..plan, oak_rings: other.oak_rings }),
+    Puzzle.invent(seed, Plan { ..plan, beam_rings: other.beam_rings }),
   ] {
     expect (twin.label() == puzzle.label())
       == (rings_of(twin) == rings_of(puzzle) and twin.beams == puzzle.beams)

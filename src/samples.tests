@@ -1,8 +1,9 @@
-// Gives tests a whole puzzle.
+// The plans, oaks and hand-made puzzle that several modules' tests share.
 import ./chain { Chain, Tree }
 import ./forest { Plan }
-import ./puzzle { Beam, Puzzle, Seed }
+import ./puzzle { Beam, Puzzle }
 import ./sketches { older_piece, sketch, sketched_beam, younger_piece }
+import ./strips { Strip }
 
 // The usual plan, one that fills a sheet exactly, and the extremes, and then ancient oaks: the
 // shortest piece with the shortest chain, and the longest with the longest. The last ones have
@@ -21,7 +22,11 @@ pub const telling_plans: List<Plan> = [
   Plan { beams: 4, min_overlap: 10, sample_year: 2026, beam_rings: 54 },
 ]
 
-pub fn invented(seed: Seed, plan: Plan) -> Puzzle { Puzzle.invent(seed, plan) }
+// An oak whose newest ring grew in 2026. Its first ring has the tallest bar that there can be, and
+// any 199 in a row are all different, so that a ring that's out of place shows.
+pub fn oak_with(rings: Size) -> Tree {
+  Tree { first_year: 2027 - rings, strip: Strip(List.filled_by(rings, ring => 200 - ring % 199)) }
+}
 
 // The oak grew from 1900 to 1999, and the beam's tree from 1866 to 1909.
 pub fn sketched_ancient_puzzle() -> Puzzle {

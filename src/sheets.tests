@@ -1,7 +1,7 @@
 import ./forest { BeamRings, Plan }
 import ./pieces { pieces_of }
 import ./printed { Mark, groups, marks_of, only_group, text_starting, words_of }
-import ./samples { invented, telling_plans }
+import ./samples { oak_with, telling_plans }
 
 // Returns each strip's marks, in the order that they're printed.
 fn printed_strips(puzzle: Puzzle) -> List<List<Mark>> {
@@ -24,7 +24,7 @@ fn label_for(puzzle: Puzzle, plan: Plan) -> Text {
 }
 
 test "every strip is on exactly one sheet" (seed: u32, plan: Plan, paper: Paper) {
-  puzzle = invented(seed, plan)
+  puzzle = Puzzle.invent(seed, plan)
   sheets = draw(puzzle, paper)
   expect sheets.size == (oak_strips(plan) + plan.beams).ceil_div(5)
 
@@ -37,13 +37,13 @@ test "nothing on the sheets depends on the years, but the living tree's date" (
   seed: u32,
   plan: Plan,
 ) {
-  early = draw(invented(seed, Plan { ..plan, sample_year: 1500 }), :a4).join("")
-  late = draw(invented(seed, Plan { ..plan, sample_year: 2026 }), :a4).join("")
+  early = draw(Puzzle.invent(seed, Plan { ..plan, sample_year: 1500 }), :a4).join("")
+  late = draw(Puzzle.invent(seed, Plan { ..plan, sample_year: 2026 }), :a4).join("")
   expect early.replace("Ring 0 grew in 1500", "Ring 0 grew in 2026") == late
 }
 
 test "each strip shows the rings of the tree that it names, oldest first" (seed: u32, plan: Plan) {
-  puzzle = invented(seed, plan)
+  puzzle = Puzzle.invent(seed, plan)
   strips = printed_strips(puzzle)
   count = oak_strips(plan)
   oak_names: List<Text> = if count == 1 {
@@ -70,7 +70,7 @@ test "with a set length, every beam that's cut out has that many rings, and no s
   plan: Plan,
   rings: BeamRings,
 ) {
-  strips = printed_strips(invented(seed, Plan { ..plan, beam_rings: rings }))
+  strips = printed_strips(Puzzle.invent(seed, Plan { ..plan, beam_rings: rings }))
   whole = if plan.oak_rings is none { strips[..] } else { strips[oak_strips(plan)..] }
   expect whole.size == plan.beams + if plan.oak_rings is none { 1 } else { 0 }
   for strip in whole {
@@ -82,7 +82,7 @@ test "with a set length, every beam that's cut out has that many rings, and no s
 test "on paper, each bar stands alone in a 4.5 mm slot, over its own number" {
   plan = each(telling_plans)
   var oak_rings_so_far = 0
-  for at, strip in printed_strips(invented(1, plan)) {
+  for at, strip in printed_strips(Puzzle.invent(1, plan)) {
     newest = if at < oak_strips(plan) { oak_rings_so_far } else { 0 }
     drawn = only_group(strip, "rings")
     numbers = only_group(strip, "numbers")
@@ -108,7 +108,7 @@ test "on paper, each bar stands alone in a 4.5 mm slot, over its own number" {
 }
 
 test "every strip is whole on its page, and cutting it out takes nothing else" {
-  puzzle = invented(2, each(telling_plans))
+  puzzle = Puzzle.invent(2, each(telling_plans))
   paper = each(Paper.all)
   for sheet in draw(puzzle, paper) {
     marks = marks_of(sheet)[1..]  // The first is the white paper.
@@ -129,7 +129,7 @@ test "the strips come in the order of their letters, and say nothing more about 
   seed: u32,
   plan: Plan,
 ) {
-  puzzle = invented(seed, plan)
+  puzzle = Puzzle.invent(seed, plan)
   strips = printed_strips(puzzle)
   label = label_for(puzzle, plan)
   count = oak_strips(plan)
@@ -151,7 +151,7 @@ test "the strips come in the order of their letters, and say nothing more about 
 }
 
 test "around the strips, a sheet says nothing about the beams" (seed: u32, plan: Plan) {
-  puzzle = invented(seed, plan)
+  puzzle = Puzzle.invent(seed, plan)
   sheets = draw(puzzle, :a4)
   for at, sheet in sheets {
     expect words_of(marks_of(sheet).filter(mark => not mark.groups.has("strip"))) == [
@@ -163,7 +163,7 @@ test "around the strips, a sheet says nothing about the beams" (seed: u32, plan:
 }
 
 test "no colour or indent hints at a ring's kind or a beam's place" (seed: u32, plan: Plan) {
-  strips = printed_strips(invented(seed, plan))
+  strips = printed_strips(Puzzle.invent(seed, plan))
   for strip in strips {
     expect Set.of(only_group(strip, "rings").map(bar => bar.colour)).size == 1
     expect dashed_line(strip).left == dashed_line(strips[0]).left
@@ -171,10 +171,6 @@ test "no colour or indent hints at a ring's kind or a beam's place" (seed: u32, 
 
   palettes = strips[oak_strips(plan)..].map(strip => Set.of(strip.map(mark => mark.colour)))
   expect palettes.all(palette => palette == palettes[0])
-}
-
-fn oak_with(rings: Size) -> Tree {
-  Tree { first_year: 2027 - rings, strip: Strip(List.filled_by(rings, ring => 200 - ring % 199)) }
 }
 
 // Returns each piece's marks, measured from its own top left corner.

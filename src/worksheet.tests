@@ -2,7 +2,7 @@ import ./chain { Chain, Tree }
 import ./forest { MinOverlap, Plan }
 import ./printed { groups, marks_of, text_starting, words_of }
 import ./puzzle { Beam }
-import ./samples { invented, sketched_ancient_puzzle, telling_plans }
+import ./samples { sketched_ancient_puzzle, telling_plans }
 import ./strips { compare, shared_rings }
 
 test "the example obeys the instructions, whatever the overlap" {
@@ -24,12 +24,16 @@ test "the example's beam fits in only one place, like a real one" {
 }
 
 fn worksheet_for(min_overlap: MinOverlap) -> Text {
-  draw(invented(1, Plan { beams: 2, min_overlap, sample_year: 2026 }), :a4)
+  draw(Puzzle.invent(1, Plan { beams: 2, min_overlap, sample_year: 2026 }), :a4)
 }
+
+// Returns all the page's words as one line, without the steps' indents.
+fn prose_of(svg: Str) -> Text { words_of(marks_of(svg)).join(" ").replace("\u{a0}", "") }
 
 test "following the instructions on the printed example gives its printed answer" {
   min_overlap: MinOverlap = each(8..=20)
-  marks = marks_of(worksheet_for(min_overlap))
+  worksheet = worksheet_for(min_overlap)
+  marks = marks_of(worksheet)
   [upper, lower] = groups(marks, "rings") else panic("the example has two strips")
   [upper_numbers, lower_numbers] = groups(marks, "numbers") else panic("both have numbers")
   expect lower.all(bar => bar.top > upper_numbers[0].bottom)
@@ -49,17 +53,15 @@ test "following the instructions on the printed example gives its printed answer
   number = upper_numbers.first_where(mark => mark.middle() == bark) else panic("a ring is above")
   ring = number.words.to_int() else panic("it's a number")
   expect ring == upper.count(bar => bar.left > bark)
-  expect words_of(marks)
-    .join(" ")
-    .contains(
-      "Say that the upper strip's ring 0 grew in 1500. The beam's ring 0 is under ring {ring}, so its tree was felled in 1500 − {ring} = {1500 - ring}."
-    )
+  expect prose_of(worksheet).contains(
+    "Say that the upper strip's ring 0 grew in 1500. The beam's ring 0 is under ring {ring}, so its tree was felled in 1500 − {ring} = {1500 - ring}."
+  )
 }
 
 // test/solve.py and the claims on `Chain.ring_above_bark` take these to be the method, so a change
 // in their meaning has to be made there too.
 test "the instructions give the method that's known to find the key's years" {
-  said = words_of(marks_of(worksheet_for(12))).join(" ").replace("\u{a0}", "")
+  said = prose_of(worksheet_for(12))
   expect said.contains(
     each(
       "wide in a wet year, narrow in a dry one",
@@ -73,23 +75,18 @@ test "the instructions give the method that's known to find the key's years" {
   )
 }
 
-test "the hardest puzzle warns that a short match can be luck" {
-  puzzle = invented(1, Plan { beams: 12, min_overlap: 8, sample_year: 2026 })
-  expect draw(puzzle, :a4).contains("Count them: a match of fewer than 8 rings can be luck.")
-}
-
 test "every step about matching has the puzzle's own minimum, and says why to count" (
   seed: u32,
   plan: Plan,
 ) {
-  said = words_of(marks_of(draw(invented(seed, plan), :a4))).join(" ").replace("\u{a0}", "")
+  said = prose_of(draw(Puzzle.invent(seed, plan), :a4))
   expect said.contains(
     "3. Look for a place where at least {plan.min_overlap} rings overlap, and all of them match: wide with wide, narrow with narrow. If there isn't one, try another beam. Count them: a match of fewer than {plan.min_overlap} rings can be luck. 4. Read"
   )
 }
 
 test "the left column's lines are full size and 5 mm apart, with 10 mm before a heading" {
-  marks = marks_of(draw(invented(1, each(telling_plans)), :a4))
+  marks = marks_of(draw(Puzzle.invent(1, each(telling_plans)), :a4))
   title = text_starting(marks, "The lost town")
   column = marks.filter(mark => mark.shape == :text and mark.left == title.left)
   [.., last_line, footer] = column else panic("it has words")
@@ -102,8 +99,8 @@ test "the left column's lines are full size and 5 mm apart, with 10 mm before a 
 }
 
 test "only with an ancient oak, the children tape it first, and say how long ago the town was lost" {
-  ancient = words_of(marks_of(draw(sketched_ancient_puzzle(), :a4))).join(" ").replace("\u{a0}", "")
-  usual = words_of(marks_of(worksheet_for(10))).join(" ").replace("\u{a0}", "")
+  ancient = prose_of(draw(sketched_ancient_puzzle(), :a4))
+  usual = prose_of(worksheet_for(10))
   words = each(
     "a sample from an ancient living oak",
     "1. Cut out the strips. Tape the oak together first: each tab goes under the piece that it names.",
@@ -114,7 +111,7 @@ test "only with an ancient oak, the children tape it first, and say how long ago
 }
 
 test "the worksheet states the overlap, and has a row for each beam" (seed: u32, plan: Plan) {
-  puzzle = invented(seed, plan)
+  puzzle = Puzzle.invent(seed, plan)
   worksheet = draw(puzzle, :a4)
   expect worksheet.contains("at least {plan.min_overlap} rings overlap")
   for beam in puzzle.beams { expect worksheet.count(">{beam.letter}: the ") == 1 }
@@ -126,8 +123,8 @@ test "the worksheet states the overlap, and has a row for each beam" (seed: u32,
 }
 
 test "nothing on the worksheet depends on the years" (seed: u32, plan: Plan) {
-  expect draw(invented(seed, plan), :a4)
-    == draw(invented(seed, Plan { ..plan, sample_year: 1777 }), :a4)
+  expect draw(Puzzle.invent(seed, plan), :a4)
+    == draw(Puzzle.invent(seed, Plan { ..plan, sample_year: 1777 }), :a4)
 }
 
 test "nothing on the worksheet depends on the chain, or on which beam is where" (
@@ -135,8 +132,8 @@ test "nothing on the worksheet depends on the chain, or on which beam is where" 
   other_seed: u32,
   plan: Plan,
 ) {
-  puzzle = invented(seed, plan)
-  other = invented(other_seed, plan)
+  puzzle = Puzzle.invent(seed, plan)
+  other = Puzzle.invent(other_seed, plan)
   beams = List.filled_by(plan.beams, i => Beam { ..puzzle.beams[i], link: other.beams[i].link })
   expect draw(Puzzle { ..puzzle, chain: other.chain, beams }, :a4) == draw(puzzle, :a4)
 }
