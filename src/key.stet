@@ -78,8 +78,7 @@ fn Timeline.has_room_for_labels(self, puzzle: Puzzle) -> Bool {
   }
 }
 
-// `remake` is the options that make this puzzle again.
-pub fn draw(puzzle: Puzzle, paper: Paper, remake: Str) -> Text {
+pub fn draw(puzzle: Puzzle, paper: Paper) -> Text {
   trees = puzzle.chain.trees
   timeline = Timeline(puzzle)
   answers = summary(puzzle)
@@ -113,7 +112,7 @@ pub fn draw(puzzle: Puzzle, paper: Paper, remake: Str) -> Text {
   document(
     paper,
     "Key to the timbers of {puzzle.town}",
-    "{puzzle.label()} · To make it again: {remake}",
+    "{puzzle.label()} · To make it again: {puzzle.remake_options()}",
     body,
   )
 }

@@ -1,37 +1,35 @@
-import ./chain { Chain }
 import ./forest { Plan }
 import ./printed { Mark, groups, marks_of, only_group, text_starting, words_of }
-import ./puzzle { Beam }
-import ./samples { sketched_ancient_puzzle }
+import ./samples { sketched_ancient_puzzle, sketched_puzzle }
 import ./sketches { sketch }
 
 test "the key of a tiny puzzle, worked by hand" {
   trees: List<Tree> = [
-    Tree { first_year: 2000, strip: sketch("WW.W..") },
-    Tree { first_year: 1999, strip: sketch("mWW.W.") },
+    Tree { first_year: 1981, strip: sketch("W..m..m.WmW.mWm..mm.m.W.m") },
+    Tree { first_year: 1976, strip: sketch(".mWW.W..m..m.WmW.mWm..mm.") },
+    Tree { first_year: 1972, strip: sketch("mWmW.mWW.W..m..m.WmW.mWm.") },
   ]
-  chain = Chain.checked(trees, 5) else panic("it's fair")
-  puzzle = Puzzle {
-    seed: 3,
-    town: "Fernwick",
-    chain,
-    beams: [Beam { letter: 'A', building: "Mill", link: 1 }],
-  }
-
-  key = draw(puzzle, :a4, "--seed 3")
+  plan = Plan { beams: 2, min_overlap: 20, sample_year: 2005, beam_rings: 25 }
+  key = draw(sketched_puzzle(plan, trees), :a4)
   expect key.contains(">The living oak, sampled 2005<")
-  expect key.contains(">Beam A: the Mill, felled 2004<")
-  expect key.contains(">Under ring 1 of the oak: 2005 − 1 = 2004<")
-  expect key.contains(">6 rings from 1999, with an overlap of 5<")
-  expect words_of(only_group(marks_of(key), "axis")) == ["2000", "2000", "2005", "2005"]
+  expect key.contains(">Beam A: the Mill, felled 2000<")
+  expect key.contains(">Under ring 5 of the oak: 2005 − 5 = 2000<")
+  expect key.contains(">25 rings from 1976, with an overlap of 20<")
+  expect key.contains(">Beam B: the Inn, felled 1996<")
+  expect key.contains(">Under ring 4 of beam A: 2000 − 4 = 1996<")
+  expect key.contains(">25 rings from 1972, with an overlap of 21<")
+
+  // Each year is written above the chart and below it.
+  years: List<Text> = ["1975", "1980", "1985", "1990", "1995", "2000", "2005"]
+  expect words_of(only_group(marks_of(key), "axis")) == years.flat_map(year => [year, year])
 }
 
 test "the key of a small puzzle with an ancient oak, worked by hand" {
   puzzle = sketched_ancient_puzzle()
-  marks = marks_of(draw(puzzle, :a4, "--seed 3"))
+  marks = marks_of(draw(puzzle, :a4))
   expect words_of(marks).has("The last building went up 90 years before the oak's ring 0.")
 
-  [oak, beam] = groups(marks, "link") else panic("it has two trees")
+  [oak, beam, _] = groups(marks, "link") else panic("it has three trees")
   expect words_of(oak) == [
     "The living oak, sampled 1999",
     "Piece 2 of 2: its oldest 50 rings, from 1900",
@@ -54,7 +52,7 @@ test "the key of a small puzzle with an ancient oak, worked by hand" {
 
 test "the key has every tree, and every beam's felling year" (seed: u32, plan: Plan) {
   puzzle = Puzzle.invent(seed, plan)
-  key = draw(puzzle, :a4, "").replace("&#39;", "'")  // The Weaver's Loft is escaped.
+  key = draw(puzzle, :a4).replace("&#39;", "'")  // The Weaver's Loft is escaped.
   expect key.count("class='rings'") == plan.beams + 1
   for beam in puzzle.beams {
     expect key.count("{beam.title()}, felled {puzzle.tree_of(beam).last_year()}<") == 1
@@ -79,7 +77,7 @@ fn swatch(marks: [Mark], meaning: Str) -> Mark {
 
 test "the legend's colours are the ones that the rings are drawn in" (seed: u32, plan: Plan) {
   puzzle = Puzzle.invent(seed, plan)
-  marks = marks_of(draw(puzzle, :a4, ""))
+  marks = marks_of(draw(puzzle, :a4))
   wide = swatch(marks, "Wide ring: a wet year").colour
   middling = swatch(marks, "Middling ring").colour
   narrow = swatch(marks, "Narrow ring: a dry year").colour
@@ -100,7 +98,7 @@ test "the legend's colours are the ones that the rings are drawn in" (seed: u32,
 test "the shading covers just the rings that two neighbours share" (seed: u32, plan: Plan) {
   puzzle = Puzzle.invent(seed, plan)
   trees = puzzle.chain.trees
-  marks = marks_of(draw(puzzle, :a4, ""))
+  marks = marks_of(draw(puzzle, :a4))
   sample = swatch(marks, "Years that two strips share")
   shades = marks.filter(mark => mark.colour == sample.colour and mark != sample)
   expect shades.size == plan.beams
@@ -119,7 +117,7 @@ test "the shading covers just the rings that two neighbours share" (seed: u32, p
 
 test "on paper, a year's line runs through the rings that grew in it" (seed: u32, plan: Plan) {
   puzzle = Puzzle.invent(seed, plan)
-  marks = marks_of(draw(puzzle, :a4, ""))
+  marks = marks_of(draw(puzzle, :a4))
   axis = only_group(marks, "axis")
   lines = axis.filter(mark => mark.shape == :line)
   for link, row in groups(marks, "rings") {
@@ -141,7 +139,7 @@ test "each tree's bars are to the key's one scale, and beside its own words" (
   plan: Plan,
 ) {
   puzzle = Puzzle.invent(seed, plan)
-  rows = groups(marks_of(draw(puzzle, :a4, "")), "link")
+  rows = groups(marks_of(draw(puzzle, :a4)), "link")
   oak = puzzle.chain.trees[0].strip
   first_year = plan.sample_year - oak.size() + 1
   drawn = rings_drawn(puzzle.chain.trees[0])
@@ -179,14 +177,14 @@ test "a year at the very end of the timeline is written inside the page's margin
     (116_812, Plan { beams: 12, min_overlap: 10, sample_year: 2026 }),  // It starts in 1550.
     (28_528, Plan { beams: 6, min_overlap: 11, sample_year: 9260 }),
   )
-  for mark in only_group(marks_of(draw(Puzzle.invent(seed, plan), :letter, "")), "axis") {
+  for mark in only_group(marks_of(draw(Puzzle.invent(seed, plan), :letter)), "axis") {
     expect 100.0 <= mark.inked().left and mark.inked().right <= 2794.0 - 100.0
   }
 }
 
 test "the Weaver's Loft's label keeps 10 mm from the edge in DejaVu Sans" {
   plan = Plan { beams: 2, min_overlap: 17, sample_year: 2026, oak_rings: 150 }
-  marks = marks_of(draw(Puzzle.invent(898_160, plan), :letter, ""))
+  marks = marks_of(draw(Puzzle.invent(898_160, plan), :letter))
   label = text_starting(marks, "Beam B: the Weaver's Loft, felled 1897")
   length = 794.0  // In that font.
   left = if label.anchor == "end" { label.left - length } else { label.left }

@@ -40,16 +40,13 @@ const max_sheets = sheets.sheet_count(piece_count(max_oak_rings) + max_beams)
 
 fn sheet_name(number: Int) -> Text { "strips-{number}.svg" }
 
-fn pages_of(puzzle: Puzzle, plan: Plan, paper: Paper) -> List<Page> {
+fn pages_of(puzzle: Puzzle, paper: Paper) -> List<Page> {
   var pages: List<Page> = [Page { name: worksheet_name, svg: worksheet.draw(puzzle, paper) }]
   for index, svg in sheets.draw(puzzle, paper) {
     pages.push(Page { name: sheet_name(index + 1), svg })
   }
 
-  oak = if plan.oak_rings is some(rings) { " --oak {rings}" } else { "" }
-  length = if plan.beam_rings is some(rings) { " --rings {rings}" } else { "" }
-  remake = "--seed {puzzle.seed} --beams {plan.beams} --overlap {plan.min_overlap}{oak}{length} --year {plan.sample_year}"
-  pages.push(Page { name: key_name, svg: key.draw(puzzle, paper, remake) })
+  pages.push(Page { name: key_name, svg: key.draw(puzzle, paper) })
   pages
 }
 
@@ -131,7 +128,7 @@ fn main() -> u8 {
   }
 
   puzzle = Puzzle.invent(seed, plan)
-  pages = pages_of(puzzle, plan, options.paper)
+  pages = pages_of(puzzle, options.paper)
   save(options.folder.path(), pages) catch e {
     return match e {
       InTheWay(other) => io.report(1, "timbers: {other}, so move it or choose another folder")

@@ -97,8 +97,8 @@ test "each file holds its own page, for 6 beams and an overlap of 10 by default"
     expect run_command("out --seed 1 --year 2026").exit_code == 0
     expect saved("out/worksheet.svg") == worksheet.draw(puzzle, :a4)
     expect [saved("out/strips-1.svg"), saved("out/strips-2.svg")] == sheets.draw(puzzle, :a4)
-    expect saved("out/key.svg")
-      == key.draw(puzzle, :a4, "--seed 1 --beams 6 --overlap 10 --year 2026")
+    expect saved("out/key.svg") == key.draw(puzzle, :a4)
+    expect saved("out/key.svg").contains("again: --seed 1 --beams 6 --overlap 10 --year 2026<")
   })
 }
 
@@ -149,7 +149,7 @@ test "years later, the number and the oak's year on the strips make the same key
   seed: Seed,
   plan: Plan,
 ) with scenarios {
-  pages = pages_of(Puzzle.invent(seed, plan), plan, :a4)
+  pages = pages_of(Puzzle.invent(seed, plan), :a4)
   sheet = marks_of(pages[1].svg)
   (_, some(number)) = label_on(sheet).cut_text("puzzle no. ") else panic("it has a number")
   var options = ""
@@ -183,7 +183,7 @@ test "an easy and a hard puzzle from one seed have different labels" with scenar
 
 test "every page and every strip has its puzzle's label" (seed: Seed, plan: Plan) {
   puzzle = Puzzle.invent(seed, plan)
-  for page in pages_of(puzzle, plan, :a4) {
+  for page in pages_of(puzzle, :a4) {
     marks = marks_of(page.svg)
     uncut = marks.filter(mark => not mark.groups.has("strip"))
     for piece in [uncut] + groups(marks, "strip") { expect label_on(piece) == puzzle.label() }
@@ -485,7 +485,7 @@ test "every page prints at its true size, with nothing within 10 mm of an edge" 
     :letter => (`width="279.4mm" height="215.9mm" viewBox="0 0 2794 2159"`, 2794.0, 2159.0)
   }
 
-  for page in pages_of(Puzzle.invent(seed, plan), plan, paper) {
+  for page in pages_of(Puzzle.invent(seed, plan), paper) {
     expect page.svg.contains(size)
     for mark in marks_of(page.svg)[1..].map(mark => mark.inked()) {  // The first is the paper.
       expect 100.0 <= mark.left and mark.right <= width - 100.0
@@ -495,8 +495,8 @@ test "every page prints at its true size, with nothing within 10 mm of an edge" 
   }
 }
 
-fn expect_margins_in_each_font(puzzle: Puzzle, plan: Plan) {
-  for page in pages_of(puzzle, plan, :letter) {  // It's the narrower paper.
+fn expect_margins_in_each_font(puzzle: Puzzle) {
+  for page in pages_of(puzzle, :letter) {  // It's the narrower paper.
     for words in marks_of(page.svg).filter(mark => mark.shape == :text) {
       for font in Font.all {
         inked = words.inked_in(font)
@@ -507,13 +507,13 @@ fn expect_margins_in_each_font(puzzle: Puzzle, plan: Plan) {
 }
 
 test "in each font, every page's words keep 10 mm from the sides" (seed: Seed, plan: Plan) {
-  expect_margins_in_each_font(Puzzle.invent(seed, plan), plan)
+  expect_margins_in_each_font(Puzzle.invent(seed, plan))
 }
 
 test "in each font, the longest seed's words keep 10 mm from the sides" {
   plan = each(telling_plans)
   puzzle = Puzzle { ..Puzzle.invent(Int.max_value(), plan), town: "Bramblehaven" }
-  expect_margins_in_each_font(puzzle, plan)
+  expect_margins_in_each_font(puzzle)
 }
 
 // The fewer the beams, the wider each is drawn on the key, and the less room is left beside it.
@@ -522,18 +522,17 @@ test "in each font, the widest label keeps 10 mm from the sides of a short chain
   plan: Plan,
 ) {
   for beams in 2..=4 {
-    short = Plan { ..plan, beams }
-    var puzzle = Puzzle.invent(seed, short)
+    var puzzle = Puzzle.invent(seed, Plan { ..plan, beams })
     for edit beam in puzzle.beams {
       beam = Beam { ..beam, letter: 'H', building: "Weaver's Loft" }
     }
 
-    expect_margins_in_each_font(puzzle, short)
+    expect_margins_in_each_font(puzzle)
   }
 }
 
 test "no bar or word is painted over" (seed: Seed, plan: Plan) {
-  for page in pages_of(Puzzle.invent(seed, plan), plan, :letter) {
+  for page in pages_of(Puzzle.invent(seed, plan), :letter) {
     solid = marks_of(page.svg)
       .filter(mark => mark.shape != :line and mark.colour != "none")
       .map(mark => mark.inked())
@@ -547,7 +546,7 @@ test "no bar or word is painted over" (seed: Seed, plan: Plan) {
 
 test "the longest seed's words stay apart, on their strips and out of the margins" {
   plan = each(telling_plans)
-  for page in pages_of(Puzzle.invent(Int.max_value(), plan), plan, :letter) {
+  for page in pages_of(Puzzle.invent(Int.max_value(), plan), :letter) {
     marks = marks_of(page.svg).map(mark => mark.inked())
     words = marks.filter(mark => mark.shape == :text)
     for at, mark in words {
@@ -563,8 +562,8 @@ test "the longest seed's words stay apart, on their strips and out of the margin
 
 test "the paper only changes the margins" (seed: Seed, plan: Plan) {
   puzzle = Puzzle.invent(seed, plan)
-  on_letter = pages_of(puzzle, plan, :letter)
-  for at, page in pages_of(puzzle, plan, :a4) {
+  on_letter = pages_of(puzzle, :letter)
+  for at, page in pages_of(puzzle, :a4) {
     a4 = marks_of(page.svg)[1..]
     letter = marks_of(on_letter[at].svg)[1..]
     expect letter.size == a4.size

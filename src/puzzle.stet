@@ -1,7 +1,7 @@
 // A whole puzzle: a chain of trees, and the lost town where its beams were found.
 import random { Rng }
 import ./chain { Chain, Tree }
-import ./forest { BeamCount, BeamRings, Plan, grow_chain }
+import ./forest { BeamCount, Plan, grow_chain }
 
 pub type Seed = Int where it >= 0
 
@@ -25,17 +25,12 @@ const town_ends: List<Text> = [
 // `link` is the beam's position among the chain's trees, which is the answer to the puzzle.
 pub data Beam { letter: Char, building: Text, link: Size }
 
-// The beams are in the order of their letters. `beam_rings` is their length, if the plan set one.
-pub data Puzzle {
-  seed: Seed,
-  town: Text,
-  chain: Chain,
-  beams: List<Beam>,
-  beam_rings: BeamRings? = none,
-}
+// `seed` and `plan` are how it was made. The beams are in the order of their letters.
+pub data Puzzle { seed: Seed, plan: Plan, town: Text, chain: Chain, beams: List<Beam> }
 
 // The same seed and plan always give the same puzzle.
 pub fn Puzzle.invent(seed: Seed, plan: Plan) -> Puzzle {
+  claim result.seed == seed and result.plan == plan
   claim result.chain.min_overlap == plan.min_overlap
   claim result.chain.trees.size == plan.beams + 1
     and result.chain.trees[0].last_year() == plan.sample_year
@@ -43,7 +38,6 @@ pub fn Puzzle.invent(seed: Seed, plan: Plan) -> Puzzle {
   claim if plan.oak_rings is some(rings) { result.chain.trees[0].strip.widths.size == rings }
 
   // Every beam has the rings that were asked for, and so has an oak that isn't ancient.
-  claim result.beam_rings == plan.beam_rings
   claim if plan.beam_rings is some(rings) {
     (every link in 1..=plan.beams { result.chain.trees[link].strip.widths.size == rings })
       and (plan.oak_rings is not none or result.chain.trees[0].strip.widths.size == rings)
@@ -66,7 +60,7 @@ pub fn Puzzle.invent(seed: Seed, plan: Plan) -> Puzzle {
     link: links[i],
   })
 
-  Puzzle { seed, town, chain, beams, beam_rings: plan.beam_rings }
+  Puzzle { seed, plan, town, chain, beams }
 }
 
 pub fn Puzzle.tree_of(self, beam: Beam) -> read Tree { @chain.trees[beam.link] }
@@ -75,12 +69,19 @@ pub fn Puzzle.beam_at(self, link: Size) -> read Beam {
   @beams.first_where(beam => beam.link == link) else panic("every buried tree is a beam")
 }
 
-// Goes on every page and strip, so that two puzzles' pieces can be sorted out. The number has
-// each option that changes the rings.
+// Goes on every page and strip, so that two puzzles' pieces can be sorted out. The number has each
+// option that changes the rings, so it's `remake_options` without the year, and in the same order.
 pub fn Puzzle.label(self) -> Text {
-  oak = if @chain.has_ancient_oak() { "-{@chain.living_tree().strip.size()}" } else { "" }
-  length = if @beam_rings is some(rings) { "-r{rings}" } else { "" }
-  "{@town}, puzzle no. {@seed}-{@beams.size}-{@chain.min_overlap}{oak}{length}"
+  oak = if @plan.oak_rings is some(rings) { "-{rings}" } else { "" }
+  length = if @plan.beam_rings is some(rings) { "-r{rings}" } else { "" }
+  "{@town}, puzzle no. {@seed}-{@plan.beams}-{@plan.min_overlap}{oak}{length}"
+}
+
+// The command's options that make this puzzle again.
+pub fn Puzzle.remake_options(self) -> Text {
+  oak = if @plan.oak_rings is some(rings) { " --oak {rings}" } else { "" }
+  length = if @plan.beam_rings is some(rings) { " --rings {rings}" } else { "" }
+  "--seed {@seed} --beams {@plan.beams} --overlap {@plan.min_overlap}{oak}{length} --year {@plan.sample_year}"
 }
 
 // Whether a file has a label's ", puzzle no. " and three numbers joined by hyphens, as a page does.

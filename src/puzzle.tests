@@ -1,4 +1,4 @@
-import ./forest { OakRings }
+import ./forest { BeamRings, OakRings }
 
 test "each buried tree is one beam, with a letter and a building of its own" (
   seed: Seed,

@@ -1,4 +1,4 @@
-// The plans, oaks and hand-made puzzle that several modules' tests share.
+// The plans, oaks and hand-made puzzles that several modules' tests share.
 import ./chain { Chain, Tree }
 import ./forest { Plan }
 import ./puzzle { Beam, Puzzle }
@@ -28,16 +28,26 @@ pub fn oak_with(rings: Size) -> Tree {
   Tree { first_year: 2027 - rings, strip: Strip(List.filled_by(rings, ring => 200 - ring % 199)) }
 }
 
-// The oak grew from 1900 to 1999, and the beam's tree from 1866 to 1909.
-pub fn sketched_ancient_puzzle() -> Puzzle {
-  trees: List<Tree> = [
-    Tree { first_year: 1900, strip: sketch(older_piece + younger_piece) },
-    Tree { first_year: 1866, strip: sketch(sketched_beam) },
-  ]
+// Makes a puzzle by hand, from an oak and two beams that follow the plan.
+pub fn sketched_puzzle(plan: Plan, trees: [Tree]) -> Puzzle {
   Puzzle {
     seed: 3,
+    plan,
     town: "Fernwick",
-    chain: Chain.checked(trees, 10) else panic("it's fair"),
-    beams: [Beam { letter: 'A', building: "Mill", link: 1 }],
+    chain: Chain.checked(trees, plan.min_overlap) else panic("it's fair"),
+    beams: [
+      Beam { letter: 'A', building: "Mill", link: 1 },
+      Beam { letter: 'B', building: "Inn", link: 2 },
+    ],
   }
+}
+
+// The oak grew from 1900 to 1999, the Mill's tree from 1866 to 1909, and the Inn's from 1834 to
+// 1877.
+pub fn sketched_ancient_puzzle() -> Puzzle {
+  sketched_puzzle(Plan { beams: 2, min_overlap: 10, sample_year: 1999, oak_rings: 100 }, [
+    Tree { first_year: 1900, strip: sketch(older_piece + younger_piece) },
+    Tree { first_year: 1866, strip: sketch(sketched_beam) },
+    Tree { first_year: 1834, strip: sketch("...m.WmWW.W.m...mmWm.mmW..WmWWm.WWmWWW.Wm...") },
+  ])
 }

@@ -65,7 +65,7 @@ pub fn sheet_count(strips: Int) -> Int { strips.ceil_div(strips_per_sheet) }
 // Returns an SVG file for each sheet.
 pub fn draw(puzzle: Puzzle, paper: Paper) -> List<Text> {
   advice = "Cut along the dashed lines. Strips only match if they share at least {puzzle.chain.min_overlap} rings."
-  wording: Wording = if puzzle.beam_rings is none { :one_line } else { :up_to_two_lines }
+  wording: Wording = if puzzle.plan.beam_rings is none { :one_line } else { :up_to_two_lines }
   var sheets = List<Text>()
   strips = cutouts(puzzle)
   for group in strips.chunks(strips_per_sheet) {
