@@ -42,10 +42,14 @@ const bark_colour = "#4a3524"
 
 // How a strip ends on its left and on its right. A tab goes under the piece with that number.
 type OldEnd = oldest_ring | tab(under: Int)
-type YoungEnd = bark | cut
 
-// What a strip does with words that are too long for it: shrinks them, or takes a second line.
-type Wording = one_line | up_to_two_lines
+table YoungEnd | width: Int {
+  bark         | end_width
+  cut          | 0
+}
+
+// Whether the beams' lengths were left to chance, or given by --rings.
+type Lengths = varied | set
 
 // All that's printed on one strip. It has no Tree, so that a beam's years can't be drawn.
 data Cutout {
@@ -60,12 +64,39 @@ data Cutout {
 
 fn Cutout.is_whole(self) -> Bool { @old_end == :oldest_ring and @young_end == :bark }
 
+// Where the slots begin and end, from the strip's left edge.
+fn Cutout.left(self) -> Int {
+  match @old_end {
+    :oldest_ring => end_width
+    :tab(_) => tab_width
+  }
+}
+
+fn Cutout.right(self) -> Int { @left() + @strip.size() * slot }
+
+// How the title, the puzzle's label and the date are laid out above the bars.
+type Layout = plain | fitted | two_lines
+
+// A printed puzzle has to come out the same again, so no strip may be moved to another layout.
+table layout_for(lengths: Lengths, is_whole: Bool, fits_one_line: Bool) -> Layout {
+  // With 44 rings or more and a short title, the words have room at the ends and in the middle.
+  :varied | true  | _     => :plain
+
+  // A piece has a longer title, and as few as 33 rings. Its words may have to shrink a little.
+  :varied | false | _     => :fitted
+
+  // With --rings, a strip may be so short that shrunken words would be too small to read, and the
+  // blank too small to write in. So nothing shrinks, and words that don't fit take a second line.
+  :set    | _     | true  => :fitted
+  :set    | _     | false => :two_lines
+}
+
 pub fn sheet_count(strips: Int) -> Int { strips.ceil_div(strips_per_sheet) }
 
 // Returns an SVG file for each sheet.
 pub fn draw(puzzle: Puzzle, paper: Paper) -> List<Text> {
   advice = "Cut along the dashed lines. Strips only match if they share at least {puzzle.chain.min_overlap} rings."
-  wording: Wording = if puzzle.plan.beam_rings is none { :one_line } else { :up_to_two_lines }
+  lengths: Lengths = if puzzle.plan.beam_rings is none { :varied } else { :set }
   var sheets = List<Text>()
   strips = cutouts(puzzle)
   for group in strips.chunks(strips_per_sheet) {
@@ -75,7 +106,7 @@ pub fn draw(puzzle: Puzzle, paper: Paper) -> List<Text> {
         moved(
           0,
           first_strip_top + row * (strip_height + strip_gap),
-          draw_cutout(cutout, puzzle.label(), wording),
+          draw_cutout(cutout, puzzle.label(), lengths),
         )
       )
     }
@@ -131,66 +162,42 @@ fn oak_cutouts(oak: Tree, pieces: [Tree]) -> List<Cutout> {
   })
 }
 
-fn draw_cutout(cutout: Cutout, label: Str, wording: Wording) -> Html {
-  left = match cutout.old_end {
-    :oldest_ring => end_width
-    :tab(_) => tab_width
-  }
-
-  right = left + cutout.strip.size() * slot
-  width = match cutout.young_end {
-    :bark => right + end_width
-    :cut => right
-  }
-
-  has_two_lines =
-    wording == :up_to_two_lines and room_for_line(cutout, label) > room_between(left, right)
-  var parts: List<Html> = [
-    moved(left, 0, slots(cutout.strip, has_two_lines)),
-    moved(left, baseline, bars(cutout.strip, _ => cutout.colour)),
-    moved(left, baseline, ring_numbers(cutout.strip, cutout.newest_ring)),
-    if has_two_lines {
-      two_top_lines(cutout, label, left, right)
-    } else if wording == :one_line and cutout.is_whole() {
-      top_line(cutout, label, left, right)
-    } else {
-      fitted_top_line(cutout, label, left, right)
+fn draw_cutout(cutout: Cutout, label: Str, lengths: Lengths) -> Html {
+  fits_one_line = room_for_line(cutout, label) <= room_between_joins(cutout)
+  layout = layout_for(lengths, cutout.is_whole(), fits_one_line)
+  parts = [
+    moved(cutout.left(), 0, slots(cutout.strip, layout)),
+    moved(cutout.left(), baseline, bars(cutout.strip, _ => cutout.colour)),
+    moved(cutout.left(), baseline, ring_numbers(cutout.strip, cutout.newest_ring)),
+    match layout {
+      :plain => plain_top_line(cutout, label)
+      :fitted => fitted_top_line(cutout, label)
+      :two_lines => two_top_lines(cutout, label)
     },
+    ends(cutout),
   ]
 
-  if cutout.young_end == :bark {
-    parts.push(rectangle(right + 8, 0, end_width - 8, strip_height, bark_colour))
-  }
-
-  parts.push(match cutout.old_end {
-    :oldest_ring => end_label(end_width / 2, "OLDEST RING", page.faint_ink)
-    :tab(under) => tab(under)
-  })
-
-  if cutout.young_end == :bark {
-    parts.push(end_label(right + end_width / 2 + 4, "BARK", "white"))
-  }
-
+  width = cutout.right() + cutout.young_end.width
   """
     <g class="strip">
-    {Html.join(parts)}<rect width="{width}" height="{strip_height}" fill="none" stroke="{ink}" stroke-width="2" stroke-dasharray="14 10"/>
+    {parts}<rect width="{width}" height="{strip_height}" fill="none" stroke="{ink}" stroke-width="2" stroke-dasharray="14 10"/>
     </g>
 
     """
 }
 
-fn top_line(cutout: Cutout, label: Str, left: Int, right: Int) -> Html {
+fn plain_top_line(cutout: Cutout, label: Str) -> Html {
   Html.join([
-    text(left, top_line_baseline, :label, cutout.title),
-    text((left + right) / 2, top_line_baseline - 2, :small, label, :middle),
-    text(right, top_line_baseline, :label, cutout.date_line, :end),
+    text(cutout.left(), top_line_baseline, :label, cutout.title),
+    text((cutout.left() + cutout.right()) / 2, top_line_baseline - 2, :small, label, :middle),
+    text(cutout.right(), top_line_baseline, :label, cutout.date_line, :end),
   ])
 }
 
-// A piece has more words than a whole strip, and may be much shorter. So they're spaced by their
-// lengths, kept back from its joins, and made smaller if they still need more room.
-fn fitted_top_line(cutout: Cutout, label: Str, left: Int, right: Int) -> Html {
-  room = room_between(left, right)
+// The words are spaced by their lengths, kept back from any joins, and made smaller if they still
+// need more room.
+fn fitted_top_line(cutout: Cutout, label: Str) -> Html {
+  room = room_between_joins(cutout)
   title_length = room_for(cutout.title, :label)
   date_length = room_for(cutout.date_line, :label)
   length = max(room, room_for_line(cutout, label))
@@ -202,22 +209,22 @@ fn fitted_top_line(cutout: Cutout, label: Str, left: Int, right: Int) -> Html {
 
   scale = (F64(room) / F64(length)).to_fixed(5)
   """
-    <g transform="translate({left + join_clearance} {top_line_baseline}) scale({scale} {scale})">
+    <g transform="translate({cutout.left() + join_clearance} {top_line_baseline}) scale({scale} {scale})">
     {words}</g>
 
     """
 }
 
 // Even the longest label ends before the shortest strip's blank, so a child can write above that.
-fn two_top_lines(cutout: Cutout, label: Str, left: Int, right: Int) -> Html {
+fn two_top_lines(cutout: Cutout, label: Str) -> Html {
   Html.join([
-    text(left + join_clearance, lower_line_baseline, :tight_label, cutout.title),
-    text(left + join_clearance, upper_line_baseline, :tight_small, label),
-    text(right - join_clearance, lower_line_baseline, :label, cutout.date_line, :end),
+    text(cutout.left() + join_clearance, lower_line_baseline, :tight_label, cutout.title),
+    text(cutout.left() + join_clearance, upper_line_baseline, :tight_small, label),
+    text(cutout.right() - join_clearance, lower_line_baseline, :label, cutout.date_line, :end),
   ])
 }
 
-fn room_between(left: Int, right: Int) -> Int { right - left - 2 * join_clearance }
+fn room_between_joins(cutout: Cutout) -> Int { cutout.right() - cutout.left() - 2 * join_clearance }
 
 fn room_for_line(cutout: Cutout, label: Str) -> Int {
   room_for(cutout.title, :label) + room_for(label, :small) + room_for(cutout.date_line, :label)
@@ -225,6 +232,23 @@ fn room_for_line(cutout: Cutout, label: Str) -> Int {
 
 // This leaves a gap after the words, even in a wide font.
 fn room_for(words: Str, style: Style) -> Int { (words.char_count() + 1) * style.size * 6 / 10 }
+
+// Draws what's outside the slots. The order of the parts doesn't show, but test/run.sh pins it.
+fn ends(cutout: Cutout) -> Html {
+  old_end = match cutout.old_end {
+    :oldest_ring => end_label(end_width / 2, "OLDEST RING", page.faint_ink)
+    :tab(under) => tab(under)
+  }
+
+  match cutout.young_end {
+    :cut => old_end
+    :bark => Html.join([
+      rectangle(cutout.right() + 8, 0, end_width - 8, strip_height, bark_colour),
+      old_end,
+      end_label(cutout.right() + end_width / 2 + 4, "BARK", "white"),
+    ])
+  }
+}
 
 // The next piece's cut end covers the tab, right up to the line.
 fn tab(under: Int) -> Html {
@@ -239,8 +263,12 @@ fn tab(under: Int) -> Html {
 }
 
 // The lines between the slots reach both edges, where they meet the next strip's.
-fn slots(strip: Strip, has_two_lines: Bool) -> Html {
-  (gap_top, gap_bottom) = if has_two_lines { (8, baseline - tallest_bar) } else { (16, title_band) }
+fn slots(strip: Strip, layout: Layout) -> Html {
+  (gap_top, gap_bottom) = match layout {
+    :plain | :fitted => (16, title_band)
+    :two_lines => (8, baseline - tallest_bar)
+  }
+
   var parts = List<Html>()
   for edge in 0..=strip.size() {
     parts.push(line(edge * slot, 0, edge * slot, gap_top, page.faint_ink))

@@ -176,7 +176,7 @@ test "no colour or indent hints at a ring's kind or a beam's place" (seed: u32, 
 // Returns each piece's marks, measured from its own top left corner.
 fn printed_pieces(oak: Tree, label: Str = "Fernwick") -> List<List<Mark>> {
   oak_cutouts(oak, pieces_of(oak))
-    .map(cutout => marks_of(draw_cutout(cutout, label, :one_line).xml()))
+    .map(cutout => marks_of(draw_cutout(cutout, label, :varied).xml()))
 }
 
 // The limits, the shortest pieces, and uneven ones.
@@ -279,13 +279,13 @@ fn crowded_cutouts(rings: Size) -> List<Cutout> {
   crowded
 }
 
-test "with up to two lines, even the shortest strip's words are readable and clear of all else" {
+test "with a set length, even the shortest strip's words are readable and clear of all else" {
   label = each(
     "Fernwick, puzzle no. 1-2-8-r25",
     "Bramblehaven, puzzle no. {Int.max_value()}-12-20-400-r25",
   )
   for cutout in crowded_cutouts(each(List.filled_by(30, i => 25 + i) + [101, 151, 400])) {
-    marks = marks_of(draw_cutout(cutout, label, :up_to_two_lines).xml()).map(mark => mark.inked())
+    marks = marks_of(draw_cutout(cutout, label, :set).xml()).map(mark => mark.inked())
     cut = dashed_line(marks)
     expect cut.height() == 320.0
     for (words, size) in [(cutout.title, 32.0), (label, 25.0), (cutout.date_line, 36.0)] {
@@ -299,7 +299,7 @@ test "with up to two lines, even the shortest strip's words are readable and cle
 
 test "the shortest beam has a clear space of 20 by 5 mm to write its year in" {
   label = "Bramblehaven, puzzle no. {Int.max_value()}-12-20-400-r25"
-  marks = marks_of(draw_cutout(crowded_cutouts(25)[1], label, :up_to_two_lines).xml())
+  marks = marks_of(draw_cutout(crowded_cutouts(25)[1], label, :set).xml())
   end = text_starting(marks, "Felled in __________")
   space = Mark { ..end, left: end.right - 200.0, top: end.bottom - 50.0 }
   expect space.is_inside(dashed_line(marks))
@@ -309,8 +309,7 @@ test "the shortest beam has a clear space of 20 by 5 mm to write its year in" {
 test "a strip only takes a second line if it needs one" {
   (rings, lines) = each((25, 2), (54, 1))
   marks = marks_of(
-    draw_cutout(crowded_cutouts(rings)[1], "Fernwick, puzzle no. 1-6-10-r{rings}", :up_to_two_lines)
-      .xml()
+    draw_cutout(crowded_cutouts(rings)[1], "Fernwick, puzzle no. 1-6-10-r{rings}", :set).xml()
   )
   is_above = text_starting(marks, "Fernwick").bottom < text_starting(marks, "Beam").inked().top
   expect is_above == (lines == 2)
