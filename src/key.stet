@@ -1,7 +1,7 @@
 // The teacher's page: the whole chain along a line of years, with each tree's felling year.
 import markup
 import ./chain { Tree, shared_years }
-import ./page { Paper, content_width, document, line, moved, rectangle, text }
+import ./page { Anchor, Paper, content_width, document, line, moved, rectangle, text }
 import ./puzzle { Puzzle }
 import ./rings { bars, overlap_colour, slot, tallest_bar }
 import ./strips { Kind }
@@ -71,10 +71,26 @@ fn Timeline.x(self, year: Int) -> Int {
   (content_width - @width) / 2 + (year - @first_year) * @width / @years
 }
 
+fn Timeline.left_edge(self, tree: Tree) -> Int { @x(tree.first_year) }
+fn Timeline.right_edge(self, tree: Tree) -> Int { @x(tree.last_year() + 1) }
+
+// Where a tree's labels are written, and how long they can be before they reach the margin.
+data LabelPlace { x: Int, anchor: Anchor, room: Int }
+
+// Labels go beside their tree, on the side that has more room.
+fn Timeline.label_place(self, tree: Tree) -> LabelPlace {
+  left = @left_edge(tree) - label_gap
+  right = @right_edge(tree) + label_gap
+  if left > content_width - right {
+    LabelPlace { x: left, anchor: :end, room: left }
+  } else {
+    LabelPlace { x: right, anchor: :start, room: content_width - right }
+  }
+}
+
 fn Timeline.has_room_for_labels(self, puzzle: Puzzle) -> Bool {
   every link in 0..puzzle.chain.trees.size {
-    tree = drawn_part(puzzle, link)
-    max(@x(tree.first_year), content_width - @x(tree.last_year() + 1)) >= label_gap + label_width
+    @label_place(drawn_part(puzzle, link)).room >= label_width
   }
 }
 
@@ -92,8 +108,8 @@ pub fn draw(puzzle: Puzzle, paper: Paper) -> Text {
   chart_top = summary_bottom + chart_drop
   row_height = min(max_row_height, (chart_bottom - chart_top) / trees.size)
   for link in 1..trees.size {
-    left = timeline.x(trees[link - 1].first_year)
-    right = timeline.x(trees[link].last_year() + 1)
+    left = timeline.left_edge(trees[link - 1])
+    right = timeline.right_edge(trees[link])
     top = chart_top + (link - 1) * row_height + row_height / 10
     body.push(rectangle(left, top, right - left, 2 * row_height - row_height / 10, overlap_colour))
   }
@@ -103,7 +119,7 @@ pub fn draw(puzzle: Puzzle, paper: Paper) -> Text {
     tree = drawn_part(puzzle, link)
     var parts: List<Html> = [draw_tree(tree, timeline, row_height), labels(puzzle, link, timeline)]
     if tree.last_year() < trees[link].last_year() {
-      parts.push(break_mark(timeline.x(tree.last_year() + 1), row_height))
+      parts.push(break_mark(timeline.right_edge(tree), row_height))
     }
 
     body.push(moved(0, chart_top + (link + 1) * row_height, "<g class='link'>\n{parts}</g>\n"))
@@ -172,8 +188,8 @@ fn axis(timeline: Timeline, top: Int, bottom: Int) -> Html {
 fn draw_tree(tree: Tree, timeline: Timeline, row_height: Int) -> Html {
   across = F64(timeline.width) / F64(timeline.years * slot)
   up = 0.8 * F64(row_height) / F64(tallest_bar)
-  left = timeline.x(tree.first_year)
-  right = timeline.x(tree.last_year() + 1)
+  left = timeline.left_edge(tree)
+  right = timeline.right_edge(tree)
   """
     <g transform="translate({left} 0) scale({across.to_fixed(5)} {up.to_fixed(5)})">
     {bars(tree.strip, kind => colour_of(kind))}</g>
@@ -197,14 +213,8 @@ fn break_mark(x: Int, row_height: Int) -> Html {
   "<g class='break'>\n{parts}</g>\n"
 }
 
-// Writes beside the tree, on the side that has more room.
 fn labels(puzzle: Puzzle, link: Size, timeline: Timeline) -> Html {
-  tree = drawn_part(puzzle, link)
-  left = timeline.x(tree.first_year)
-  right = timeline.x(tree.last_year() + 1)
-  fits_on_left = left > content_width - right
-  x = if fits_on_left { left - label_gap } else { right + label_gap }
-  anchor: page.Anchor = if fits_on_left { :end } else { :start }
+  place = timeline.label_place(drawn_part(puzzle, link))
   (upper, lower) = if link == 0 and puzzle.chain.has_ancient_oak() {
     ancient_oak_notes(puzzle)
   } else {
@@ -212,9 +222,9 @@ fn labels(puzzle: Puzzle, link: Size, timeline: Timeline) -> Html {
   }
 
   Html.join([
-    text(x, -70, :label, headline(puzzle, link), anchor),
-    text(x, -35, :small, upper, anchor),
-    text(x, -3, :small, lower, anchor),
+    text(place.x, -70, :label, headline(puzzle, link), place.anchor),
+    text(place.x, -35, :small, upper, place.anchor),
+    text(place.x, -3, :small, lower, place.anchor),
   ])
 }
 
