@@ -53,11 +53,15 @@ fn story(puzzle: Puzzle) -> Html {
   ])
 }
 
+// Lines up the rest of a step under its first words, past the "1. ". These are no-break spaces,
+// since SVG drops ordinary ones from the start of a text.
+const indent = "\u{a0}\u{a0}\u{a0}\u{a0}"
+
 fn steps(puzzle: Puzzle) -> List<Text> {
   getting_ready: List<Text> = if puzzle.chain.has_ancient_oak() {
     [
       "1. Cut out the strips. Tape the oak together first: each tab goes under the piece",
-      "\u{a0}\u{a0}\u{a0}\u{a0}that it names. Keep all the bark on the right, and start at the oak's oldest end.",
+      "{indent}that it names. Keep all the bark on the right, and start at the oak's oldest end.",
     ]
   } else {
     ["1. Cut out the strips, and keep their bark on the right. Start with the living oak."]
@@ -66,12 +70,12 @@ fn steps(puzzle: Puzzle) -> List<Text> {
   getting_ready + [
     "2. Slide a beam's bark end along under the oak's oldest rings, a ring at a time.",
     "3. Look for a place where at least {puzzle.chain.min_overlap} rings overlap, and all of them match: wide",
-    "\u{a0}\u{a0}\u{a0}\u{a0}with wide, narrow with narrow. If there isn't one, try another beam.",
-    "\u{a0}\u{a0}\u{a0}\u{a0}Count them: a match of fewer than {puzzle.chain.min_overlap} rings can be luck.",
+    "{indent}with wide, narrow with narrow. If there isn't one, try another beam.",
+    "{indent}Count them: a match of fewer than {puzzle.chain.min_overlap} rings can be luck.",
     "4. Read the number of the ring above the beam's ring 0. Subtract it from the",
-    "\u{a0}\u{a0}\u{a0}\u{a0}year of the upper strip's ring 0. That's when the beam's tree was felled!",
+    "{indent}year of the upper strip's ring 0. That's when the beam's tree was felled!",
     "5. Tape the strips together. Now find the beam that fits under this one, and go on",
-    "\u{a0}\u{a0}\u{a0}\u{a0}until they're all in one chain. Each beam fits in only one place.",
+    "{indent}until they're all in one chain. Each beam fits in only one place.",
   ]
 }
 
