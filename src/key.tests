@@ -1,3 +1,4 @@
+import ./checks { expect_inside_margins }
 import ./forest { Plan }
 import ./printed { Mark, groups, marks_of, only_group, text_starting, words_of }
 import ./samples { sketched_ancient_puzzle, sketched_puzzle }
@@ -177,16 +178,13 @@ test "a year at the very end of the timeline is written inside the page's margin
     (116_812, Plan { beams: 12, min_overlap: 10, sample_year: 2026 }),  // It starts in 1550.
     (28_528, Plan { beams: 6, min_overlap: 11, sample_year: 9260 }),
   )
-  for mark in only_group(marks_of(draw(Puzzle.invent(seed, plan), :letter)), "axis") {
-    expect 100.0 <= mark.inked().left and mark.inked().right <= 2794.0 - 100.0
-  }
+  axis = only_group(marks_of(draw(Puzzle.invent(seed, plan), :letter)), "axis")
+  expect_inside_margins(axis.map(mark => mark.inked()), :letter)
 }
 
 test "the Weaver's Loft's label keeps 10 mm from the edge in DejaVu Sans" {
   plan = Plan { beams: 2, min_overlap: 17, sample_year: 2026, oak_rings: 150 }
   marks = marks_of(draw(Puzzle.invent(898_160, plan), :letter))
   label = text_starting(marks, "Beam B: the Weaver's Loft, felled 1897")
-  length = 794.0  // In that font.
-  left = if label.anchor == "end" { label.left - length } else { label.left }
-  expect 100.0 <= left and left + length <= 2794.0 - 100.0
+  expect_inside_margins([label.inked_in(:dejavu_sans)], :letter)
 }

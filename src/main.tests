@@ -4,6 +4,7 @@ import sim
 import server/scenarios {
   CommandResult, check_concurrent, main_host, move_clock, read_file, run_command, write_file,
 }
+import ./checks { expect_inside_margins, expect_no_collisions }
 import ./fonts { Font }
 import ./printed { Mark, groups, marks_of, text_starting }
 import ./puzzle { Beam }
@@ -480,28 +481,24 @@ test "every page prints at its true size, with nothing within 10 mm of an edge" 
   plan: Plan,
   paper: Paper,
 ) {
-  (size, width, height) = match paper {
-    :a4 => (`width="297mm" height="210mm" viewBox="0 0 2970 2100"`, 2970.0, 2100.0)
-    :letter => (`width="279.4mm" height="215.9mm" viewBox="0 0 2794 2159"`, 2794.0, 2159.0)
+  size = match paper {
+    :a4 => `width="297mm" height="210mm" viewBox="0 0 2970 2100"`
+    :letter => `width="279.4mm" height="215.9mm" viewBox="0 0 2794 2159"`
   }
 
   for page in pages_of(Puzzle.invent(seed, plan), paper) {
     expect page.svg.contains(size)
-    for mark in marks_of(page.svg)[1..].map(mark => mark.inked()) {  // The first is the paper.
-      expect 100.0 <= mark.left and mark.right <= width - 100.0
-      expect 100.0 <= mark.top and mark.bottom <= height - 100.0
-      expect mark.colour != "white" or mark.words == "BARK"
-    }
+    marks = marks_of(page.svg)[1..].map(mark => mark.inked())  // The first is the paper.
+    expect_inside_margins(marks, paper)
+    for mark in marks { expect mark.colour != "white" or mark.words == "BARK" }
   }
 }
 
 fn expect_margins_in_each_font(puzzle: Puzzle) {
   for page in pages_of(puzzle, :letter) {  // It's the narrower paper.
-    for words in marks_of(page.svg).filter(mark => mark.shape == :text) {
-      for font in Font.all {
-        inked = words.inked_in(font)
-        expect 100.0 <= inked.left and inked.right <= 2794.0 - 100.0
-      }
+    words = marks_of(page.svg).filter(mark => mark.shape == :text)
+    for font in Font.all {
+      expect_inside_margins(words.map(mark => mark.inked_in(font)), :letter)
     }
   }
 }
@@ -533,27 +530,16 @@ test "in each font, the widest label keeps 10 mm from the sides of a short chain
 
 test "no bar or word is painted over" (seed: Seed, plan: Plan) {
   for page in pages_of(Puzzle.invent(seed, plan), :letter) {
-    solid = marks_of(page.svg)
-      .filter(mark => mark.shape != :line and mark.colour != "none")
-      .map(mark => mark.inked())
-    for at, mark in solid {
-      if mark.shape == :text or mark.groups.has("rings") {
-        expect solid[at + 1..].filter(later => later.overlaps(mark)) == []
-      }
-    }
+    expect_no_collisions(marks_of(page.svg))
   }
 }
 
 test "the longest seed's words stay apart, on their strips and out of the margins" {
   plan = each(telling_plans)
   for page in pages_of(Puzzle.invent(Int.max_value(), plan), :letter) {
-    marks = marks_of(page.svg).map(mark => mark.inked())
-    words = marks.filter(mark => mark.shape == :text)
-    for at, mark in words {
-      expect 100.0 <= mark.left and mark.right <= 2794.0 - 100.0
-      expect words[at + 1..].filter(later => later.overlaps(mark)) == []
-    }
-
+    expect_no_collisions(marks_of(page.svg))
+    marks = marks_of(page.svg)[1..].map(mark => mark.inked())  // The first is the paper.
+    expect_inside_margins(marks, :letter)
     for strip in groups(marks, "strip") {
       expect strip.all(mark => mark.is_inside(strip[strip.size - 1]))  // The last is the cut.
     }

@@ -1,3 +1,4 @@
+import ./checks { expect_inside_margins, expect_no_collisions }
 import ./forest { BeamRings, Plan }
 import ./pieces { pieces_of }
 import ./printed { Mark, groups, marks_of, only_group, text_starting, words_of }
@@ -115,8 +116,7 @@ test "every strip is whole on its page, and cutting it out takes nothing else" {
     strips = groups(marks, "strip")
     for strip in strips {
       cut = dashed_line(strip)
-      expect 100.0 <= cut.left and cut.right <= F64(paper.width - 100)
-      expect 100.0 <= cut.top and cut.bottom <= F64(paper.height - 100)
+      expect_inside_margins([cut], paper)
       expect strip.all(mark => mark.is_inside(cut))
       expect marks.all(
         mark => mark.groups.get("strip") == cut.groups.get("strip") or not mark.overlaps(cut)
@@ -251,12 +251,9 @@ test "no words collide or leave a piece, even with the longest label" {
   label =
     each("Fernwick, puzzle no. 1-2-8-100", "Bramblehaven, puzzle no. {Int.max_value()}-12-20-400")
   for piece in printed_pieces(oak_with(each(telling_oaks)), label) {
-    solid = piece
-      .filter(mark => mark.shape == :text or mark.groups.has("rings"))
-      .map(mark => mark.inked())
-    for at, mark in solid {
-      expect mark.is_inside(dashed_line(piece))
-      expect solid[at + 1..].filter(later => later.overlaps(mark)) == []
+    expect_no_collisions(piece)
+    for mark in piece {
+      expect mark.inked().is_inside(dashed_line(piece))
       expect mark.shape != :text or mark.font_size >= 19.0
     }
   }
