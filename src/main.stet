@@ -32,7 +32,7 @@ Options is cli.Cli { folder as "FOLDER", paper as "--paper" }
 // A random puzzle's number is short enough to type again.
 const random_seeds = 1_000_000
 
-data Page { name: Text, svg: Text }
+pub data Page { name: Text, svg: Text }
 
 const worksheet_name = "worksheet.svg"
 const key_name = "key.svg"
@@ -40,7 +40,7 @@ const max_sheets = sheets.sheet_count(piece_count(max_oak_rings) + max_beams)
 
 fn sheet_name(number: Int) -> Text { "strips-{number}.svg" }
 
-fn pages_of(puzzle: Puzzle, paper: Paper) -> List<Page> {
+pub fn pages_of(puzzle: Puzzle, paper: Paper) -> List<Page> {
   var pages: List<Page> = [Page { name: worksheet_name, svg: worksheet.draw(puzzle, paper) }]
   for index, svg in sheets.draw(puzzle, paper) {
     pages.push(Page { name: sheet_name(index + 1), svg })
