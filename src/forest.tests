@@ -59,37 +59,68 @@ test "each tree grows at its own rate" (seed: u32, plan: Plan) {
   expect Set.of(rates).size == plan.beams + 1
 }
 
-test "a ring is as wide as its year's weather and its own tree's rate make it" (
-  seed: u32,
-  plan: Plan,
-) {
+fn check_rings_follow_weather(seed: Int, plan: Plan) {
   var rng = random.new(seed)
   samples = cut_samples(edit rng, plan)
   weather = Weather.invent(edit rng, samples[plan.beams].first_year, plan.sample_year)
   for at, tree in grow(samples, weather) {
     rate = samples[at].rate
-    for ring, width in tree.strip.widths {
-      growth = weather.growth_in(tree.first_year + ring)
-      expect (growth - 2) * rate / 100 <= width <= (growth + 2) * rate / 100
+    growths = List.filled_by(tree.strip.size(), ring => weather.growth_in(tree.first_year + ring))
+    has_wet_year = growths.any(growth => growth > 80)
+    for ring, growth in growths {
+      expect (growth - 2) * rate / 100 <= tree.strip.widths[ring] <= (growth + 2) * rate / 100
 
-      // Wet years give wide rings, and dry years narrow ones.
-      expect (tree.strip.kinds[ring] == :wide) == (growth > 80)
-      expect (tree.strip.kinds[ring] == :narrow) == (growth < 40)
+      // Wet years give wide rings, and dry years narrow ones. On a strip with no wet year, the
+      // ordinary ones are the widest, and beside those a dry one may be narrow or middling.
+      kind = tree.strip.kinds[ring]
+      if has_wet_year {
+        expect (kind == :wide) == (growth > 80)
+        expect (kind == :narrow) == (growth < 40)
+      } else {
+        expect (kind == :wide) == (growth >= 40)
+      }
     }
   }
 }
 
-// A tree's widest ring is from a wet year, and so is 90% to 100% of its rate.
+test "a ring is as wide as its year's weather and its own tree's rate make it" (
+  seed: u32,
+  plan: Plan,
+) {
+  check_rings_follow_weather(seed, plan)
+}
+
+// Its chain spans about 33 years, which is the fewest.
+const shortest = Plan { beams: 2, min_overlap: 20, sample_year: 2026, beam_rings: 25 }
+
+test "on a strip with no wet year, the ordinary years give the wide rings" {
+  check_rings_follow_weather(150_195, shortest)
+}
+
+fn widest_ring(tree: Tree) -> Int { tree.strip.widths.max() else panic("a strip has rings") }
+
+// A finished chain has a wet year on every strip or on none, or else an ordinary year would be wide
+// on one strip and middling on its neighbour. Only a wet year gives a ring of 1.8 mm.
+fn has_wet_years(chain: Chain) -> Bool { chain.trees.any(tree => widest_ring(tree) >= 180) }
+
+// A tree's widest ring is 90% to 100% of its rate, or 53% to 64% if there was no wet year.
+fn check_rates(chain: Chain) {
+  (least, most) = if has_wet_years(chain) { (90, 100) } else { (53, 64) }
+  for rank, widest in chain.trees.map(tree => widest_ring(tree)).sorted() {
+    rate = 110 + 90 * rank / (chain.trees.size - 1)
+    expect rate * least / 100 <= widest <= rate * most / 100
+  }
+}
+
 test "the finished trees' rates are spread evenly, from 1.1 to 2 mm a year" (
   seed: u32,
   plan: Plan,
 ) {
-  widest_rings =
-    chain_for(seed, plan).trees.map(tree => tree.strip.widths.max() else panic("a strip has rings"))
-  for rank, widest in widest_rings.sorted() {
-    rate = 110 + 90 * rank / plan.beams
-    expect rate * 90 / 100 <= widest <= rate
-  }
+  chain = chain_for(seed, plan)
+  check_rates(chain)
+
+  // Fifty years with no wet one would be far too rare for any of these seeds to give.
+  expect has_wet_years(chain) or plan.sample_year - chain.trees[plan.beams].first_year < 50
 }
 
 test "neighbours overlap by the minimum or up to 7 rings more, and by each of those often" {
@@ -137,12 +168,34 @@ test "no finished strip has more than three rings of a kind in a row" (seed: u32
   }
 }
 
-test "no ring is a close call between two kinds" (seed: u32, plan: Plan) {
-  chain = chain_for(seed, plan)
+// With no wet year, the wide rings still stand out, but the narrow ones run into the middling.
+fn check_close_calls(chain: Chain) {
+  is_wet = has_wet_years(chain)
   for tree in chain.trees + chain.pieces {
-    widest = tree.strip.widths.max() else panic("a strip has rings")
-    for width in tree.strip.widths { expect width * 100 / widest is 0..=36 | 50..=72 | 88..=100 }
+    for width in tree.strip.widths {
+      percent = width * 100 / widest_ring(tree)
+      expect if is_wet {
+        percent is 0..=36 | 50..=72 | 88..=100
+      } else {
+        percent is 0..=61 | 81..=100
+      }
+    }
   }
+}
+
+test "no ring is a close call between two kinds, unless there was no wet year" (
+  seed: u32,
+  plan: Plan,
+) {
+  check_close_calls(chain_for(seed, plan))
+}
+
+// About one seed in a billion does this, with the shortest chain.
+test "a puzzle with no wet year still has its trees' rates, and clear wide rings" {
+  chain = Puzzle.invent(each(170_879_486, 2_952_677_338), shortest).chain
+  expect not has_wet_years(chain)
+  check_rates(chain)
+  check_close_calls(chain)
 }
 
 // About one seed in 40 is fair from the start.

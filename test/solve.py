@@ -51,10 +51,19 @@ def check_slots(strip):
 
 
 def kinds(bars):
-    """Sorts the bars by eye, and not by the program's rule: it splits them at the two largest gaps."""
+    """Sorts the bars by eye, and not by the program's rule: it splits them at each clear step in
+    height. The tallest are wide, but a short strip may lack one of the other two kinds."""
     sizes = sorted(set(bars))
-    gaps = sorted(zip(sizes, sizes[1:]), key=lambda gap: gap[1] - gap[0])[-2:]
-    return [sum(bar > below for below, _ in gaps) for bar in bars]
+
+    # In a puzzle with wet years, a gap within a kind is at most 17% of the tallest bar, and one
+    # between two kinds is at least 20%.
+    steps = [below for below, above in zip(sizes, sizes[1:]) if above - below > 0.18 * sizes[-1]]
+    assert len(steps) in (1, 2)
+    if len(steps) == 2:
+        present = [NARROW, MIDDLING, WIDE]
+    else:
+        present = [NARROW if sizes[0] < sizes[-1] / 2 else MIDDLING, WIDE]
+    return [present[sum(bar > below for below in steps)] for bar in bars]
 
 
 def matches(upper, lower, min_overlap):
@@ -196,3 +205,10 @@ for beam_rings, overlap in itertools.product([25, 54], [8, 20]):
 # These seeds' first weather is a dead end.
 for seed, beam_rings in [(67174, 54), (498567, 25)]:
     check_options(f"--seed {seed} --beams 12 --overlap 8 --year 2026", 12, None, beam_rings)
+
+# Beam D has no middling ring.
+check_options("--seed 951358 --beams 12 --overlap 19 --year 2026", 12, None, 26)
+
+# These have no wet year, so their ordinary years look wide.
+for seed in [170879486, 2952677338]:
+    check_options(f"--seed {seed} --beams 2 --overlap 20 --year 2026", 2, None, 25)
