@@ -36,7 +36,12 @@ test "an ancient oak gets a chain even if the first weather is a dead end" {
 expect max_replacements(Plan { ..usual, oak_rings: each(none, 300) }, false) == 1000
 
 test "with an oak of 300 rings, the last building is 283 to 290 years old" (seed: u32) {
-  expect 283 <= 2026 - chain_for(seed, Plan { ..usual, oak_rings: 300 }).trees[1].last_year() <= 290
+  plan = Plan { ..usual, oak_rings: 300, beam_rings: each(none, 25) }
+  expect 283 <= 2026 - chain_for(seed, plan).trees[1].last_year() <= 290
+}
+
+test "with --rings 25 alone, the last building is 8 to 15 years old" (seed: u32) {
+  expect 8 <= 2026 - chain_for(seed, Plan { ..usual, beam_rings: 25 }).trees[1].last_year() <= 15
 }
 
 test "a ring is the same kind on its piece as on the whole oak" (

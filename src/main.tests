@@ -75,6 +75,16 @@ test "the number has the options, and the sheets are as many as the strips need"
       "--seed 42 --rings 50 --oak 101 --beams 2 --overlap 20 --year 2026",
       "Brambleford, puzzle no. 42-2-20-101-r50: worksheet.svg, strips-1.svg, key.svg",
     ),
+
+    // A dead end in the search, and a beam with no middling ring.
+    (
+      "--seed 398 --beams 12 --overlap 8 --oak 352 --year 1000",
+      "Marlgate, puzzle no. 398-12-8-352: worksheet.svg, strips-1.svg, strips-2.svg, strips-3.svg, strips-4.svg, key.svg",
+    ),
+    (
+      "--seed 951358 --beams 12 --overlap 19 --rings 26 --year 2026",
+      "Marlbury, puzzle no. 951358-12-19-r26: worksheet.svg, strips-1.svg, strips-2.svg, strips-3.svg, key.svg",
+    ),
   )
   with_tool(() => {
     expect run_command("puzzle {options}") == CommandResult { stdout: "Saved {listed}\n" }
@@ -178,6 +188,28 @@ test "every page and every strip has its puzzle's label" (seed: Seed, plan: Plan
     uncut = marks.filter(mark => not mark.groups.has("strip"))
     for piece in [uncut] + groups(marks, "strip") { expect label_on(piece) == puzzle.label() }
   }
+}
+
+test "--help gives every option, with its range and its default" with scenarios {
+  with_tool(() => {
+    usage = """
+      usage: timbers [options] FOLDER
+      Makes a tree-ring dating puzzle, and saves it in FOLDER as SVG pages to print.
+      For a chain that fits on a desk, try: timbers desk --rings 25
+      Making a puzzle again from its number also needs --year, with the year printed on the living oak.
+        FOLDER        where to save the pages, in place of any earlier puzzle's
+        --seed N      which puzzle to make (default: a random one) (at least 0)
+        --beams N     how many beams to date (2 to 12) (6 by default)
+        --overlap N   the fewest rings that two strips share in a match (8 to 20) (10 by default)
+        --oak N       how many rings an ancient living oak has (default: a young oak) (100 to 400)
+        --rings N     how many rings each beam and a young oak have (default: varied) (25 to 54)
+        --year N      the year of the living tree's newest ring (default: last year) (1000 to 9999)
+        --paper NAME  the size of the pages (one of a4, letter) (a4 by default)
+        -h, --help
+
+      """
+    expect run_command("--help") == CommandResult { stdout: usage }
+  })
 }
 
 test "a number that's out of range is refused, and nothing is saved" with scenarios {

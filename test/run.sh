@@ -26,8 +26,8 @@ diff -r first again/deeper
 expect_exit 0 timeout 10 "$PROGRAM" largest --seed 9223372036854775807 --beams 12 --overlap 8 --oak 400 --year 1000
 expect_text out 'strips-4.svg'
 
-expect_exit 0 timeout 10 "$PROGRAM" longest --seed 9223372036854775807 --beams 12 --overlap 8 --oak 400 --rings 54 --year 1000
-expect_text out '400-r54'
+expect_exit 0 timeout 10 "$PROGRAM" class/group-1/puzzle --seed 9223372036854775807 --beams 12 --overlap 8 --oak 400 --rings 54 --year 1000
+expect_text out 'Saved Alderbury, puzzle no. 9223372036854775807-12-8-400-r54: worksheet.svg, strips-1.svg, strips-2.svg, strips-3.svg, strips-4.svg, key.svg'
 
 # These seeds' first weather is a dead end.
 expect_exit 0 timeout 10 "$PROGRAM" stuck --seed 67174 --beams 12 --overlap 8 --rings 54 --year 2026
@@ -70,6 +70,10 @@ for path in linked/key.svg piped/strips-4.svg; do
   expect_text err "\"$path\" isn't a puzzle's page"
   test "$(ls -A "${path%/*}")" = "${path#*/}"
 done
+
+# If its output can't be written, the pages are still saved.
+expect_exit 101 sh -c '"$PROGRAM" unheard --seed 5 --beams 12 --overlap 8 --year 2026 >&-'
+diff -r first unheard
 
 expect_exit 2 "$PROGRAM" refused --beams 13
 expect_text err '--beams'
