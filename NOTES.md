@@ -1,7 +1,10 @@
 # Notes
 
 ## Open questions about the spec
-None.
+- **Should a puzzle with no wet year be refused?** With the very shortest chains, a few seeds in a
+  billion give one, such as `--seed 170879486 --beams 2 --overlap 20 --rings 25`. It keeps every rule
+  below, but its narrow and middling rings are hard to tell apart. It's allowed for now, since refusing
+  it would change that puzzle's rings, against rule 11.
 
 ## Rules that must always hold
 1. **A beam fits in only one place.** Wherever else I lay it, with at least the stated overlap, I can
@@ -34,17 +37,19 @@ The chain:
 - Each join's overlap is picked at random, from the minimum to 7 rings more, so that counting can't
   find it. To keep rule 1 when `--rings` is less than 15 above `--overlap`, the extra is at most half
   of (rings − overlap − 1). With 25 rings and an overlap of 20, neighbours share 20 to 22.
+- No more than three years in a row have the same weather.
 - The fastest tree grows nearly twice as fast as the slowest.
 - A seed names the same town with any options. `--year` only moves the dates, and `--paper` only
   changes the margins.
 
 The children's pages:
+- The sheets have the oak or its pieces first, and then the beams in the order of their letters.
 - Rings are numbered back from the bark, from 0. The numbers run on from piece to piece of an ancient
   oak, and those with three digits are set narrower, to stay inside their slots.
 - A tree's bars are all one colour. Only the key colours rings by their kind.
 - Each piece of an oak says which it is, and the year of the oak's ring 0, but no other year. Piece 1
-  has the bark, and only the last says "OLDEST RING". The pieces' lengths differ by one ring at most,
-  longer ones first.
+  has the bark, and only the last says "OLDEST RING". The pieces are as few as can be, and their
+  lengths differ by one ring at most, longer ones first.
 - Where two pieces meet, the older is cut at a slot's edge. The younger has a grey tab on its left,
   which goes under the older and names it.
 - Without `--rings`, a short piece's top line is set smaller if it needs to be. With it, any strip
@@ -59,7 +64,8 @@ The key:
 - It marks every fifth year if it draws fewer than 50.
 - An ancient oak's oldest piece ends in a break, and the key says how many rings follow, and up to
   which year. Its sums use the ring numbers on the pieces.
-- A short chain is drawn narrower where that leaves room for its labels, which are never made smaller.
+- A short chain is drawn narrower where it has to be, so that each tree has 81 mm beside it for its
+  labels, which are at full size.
 
 Saving:
 - It looks at all six names, and then removes every page of an earlier puzzle before it writes one.

@@ -195,7 +195,7 @@ test "no ring is a close call between two kinds, unless there was no wet year" (
   check_close_calls(chain_for(seed, plan))
 }
 
-// About one seed in a billion does this, with the shortest chain.
+// A few seeds in a billion do this, with the shortest chain.
 test "a puzzle with no wet year still has its trees' rates, and clear wide rings" {
   chain = Puzzle.invent(each(170_879_486, 2_952_677_338), shortest).chain
   expect not has_wet_years(chain)
